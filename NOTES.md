@@ -1,0 +1,23 @@
+# Notes
+
+## Open questions about the spec
+- **Where does production end and delivery begin?** We take production to be the age that would
+  remain if every update arrived the instant it was created, and delivery to be the rest. The other
+  reading, in which delivery is the shown update's travel time, would blame a network outage on a
+  producer that never stopped. A view is split the same way, with all its inputs arriving instantly.
+- **Is an update wasted if it's as old as one already received, or arrives at the same moment as a
+  newer one?** We say yes to both, since neither improves freshness.
+- **What does "most often to blame" count?** We count the time for which an input was the view's
+  oldest, whether or not the view was over its limit.
+
+## Rules that must always hold
+1. The age at each moment is that of the newest update that had arrived by then.
+2. An update older than one already received never improves freshness, and is counted as wasted.
+3. The production and delivery shares add up exactly to the total accumulated age, and neither is
+   ever negative.
+4. Time before a source's first update is reported as unknown, and never as fresh or as stale.
+5. A view is exactly as fresh as its oldest input.
+6. The source that's blamed is one that was the oldest input for the longest time.
+7. The order in which I report updates makes no difference.
+
+## Other rules

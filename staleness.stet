@@ -1,0 +1,4 @@
+// Measures how old the newest available information was at every moment, and divides that age
+// between slow production and slow delivery.
+
+pub module
