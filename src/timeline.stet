@@ -1,0 +1,46 @@
+// Works out which update was the freshest at each moment.
+import ./window { Window }
+
+pub data Update { created: Moment, arrived: Moment } where created <= arrived
+
+// The updates that improved freshness. Each is the freshest from its arrival until the next one's.
+pub type Timeline { pub readonly steps: List<Update> = [] }
+
+// Returns a timeline that's right throughout the window, from updates in any order.
+pub fn Timeline.of(updates: [Update], window: Window) -> Timeline {
+  var timeline = Timeline {}
+  for update in relevant_updates(updates, window) { timeline.receive(update) }
+  timeline
+}
+
+// Returns the updates that can matter in the window, in order of arrival. Only one from before it
+// can, which saves sorting a long history to measure a short window.
+fn relevant_updates(updates: [Update], window: Window) -> List<Update> {
+  var relevant = List<Update>()
+  var carried_in: Update? = none
+  for update in updates {
+    if window.has(update.arrived) {
+      relevant.push(update)
+    } else if update.arrived < window.start and update.is_newer_than(carried_in) {
+      carried_in = update
+    }
+  }
+
+  if carried_in is some(update) { relevant.insert(0, update) }
+  relevant.sort_by_int(update => update.arrived.micros())
+  relevant
+}
+
+fn Update.is_newer_than(self, other: Update?) -> Bool {
+  if other is some(update) { @created > update.created } else { true }
+}
+
+fn Timeline.receive(edit self, update: Update) {
+  require if @steps.last() is some(last) { last.arrived <= update.arrived }
+
+  if not update.is_newer_than(@steps.last()) { return }
+
+  // An update that's replaced at the moment when it arrives was never the freshest.
+  if @steps.last()?.arrived == update.arrived { _ = @steps.pop() }
+  @steps.push(update)
+}

@@ -1,0 +1,7 @@
+// The time that's measured. It includes its start and not its end, so that windows which are laid
+// end to end count nothing twice.
+pub data Window { start: Moment, end: Moment } where start <= end
+
+pub fn Window.has(self, moment: Moment) -> Bool { @start <= moment < @end }
+
+pub fn Window.length(self) -> Duration { @end - @start }
