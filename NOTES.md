@@ -21,3 +21,6 @@
 7. The order in which I report updates makes no difference.
 
 ## Other rules
+- Averages are rounded to the nearest microsecond, and a half is rounded up.
+- Source names are compared byte for byte, and any text is a name.
+- An empty window is allowed, and has no age.

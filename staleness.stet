@@ -2,3 +2,53 @@
 // between slow production and slow delivery.
 
 pub module
+
+import ./src/measure { measure }
+import ./src/report
+import ./src/timeline { Update }
+import ./src/window { Window }
+
+pub type Report = report.Report
+pub type Age = report.Age
+pub type AccumulatedAge = report.AccumulatedAge
+
+// An update can't arrive before it's created, so the two clocks must disagree. Accepting it would
+// make its age negative, and cancel real staleness out of the average.
+pub data ArrivedBeforeCreated { source: Text, created: Moment, arrived: Moment }
+
+ArrivedBeforeCreated is Shown {
+  fn text(self) -> Text {
+    "an update from {@source} arrived at {@arrived}, {@created - @arrived} before it was created"
+  }
+}
+
+pub type InvalidQuery = ends_before_start | negative_limit
+
+InvalidQuery is Shown {
+  fn text(self) -> Text {
+    match self {
+      :ends_before_start => "the window ends before it starts"
+      :negative_limit => "the age limit is negative"
+    }
+  }
+}
+
+// The updates of any number of sources, each known by its name.
+pub type History { sources: Map<Text, List<Update>> }
+
+pub fn History.new() -> History { History { sources: Map() } }
+
+// Records one update. Updates may be recorded in any order, and a new name starts a new source.
+pub fn History.record(edit self, source: Str, created: Moment, arrived: Moment)
+    fails ArrivedBeforeCreated {
+  if arrived < created { fail ArrivedBeforeCreated { source, created, arrived } }
+  @sources.get_or_insert(source, []).push(Update { created, arrived })
+}
+
+// Measures a source from `start` up to, but not including, `end`.
+pub fn History.measure(self, source: Str, start: Moment, end: Moment, limit: Duration) -> Report
+    fails InvalidQuery {
+  if end < start { fail :ends_before_start }
+  if limit < 0s { fail :negative_limit }
+  measure(@sources.get(source) else [], Window { start, end }, limit)
+}

@@ -1,4 +1,5 @@
 // Works out which update was the freshest at each moment.
+import ./span { Span }
 import ./window { Window }
 
 pub data Update { created: Moment, arrived: Moment } where created <= arrived
@@ -43,4 +44,16 @@ fn Timeline.receive(edit self, update: Update) {
   // An update that's replaced at the moment when it arrives was never the freshest.
   if @steps.last()?.arrived == update.arrived { _ = @steps.pop() }
   @steps.push(update)
+}
+
+// Returns the spans that cover the window, apart from any time before the first update.
+pub fn Timeline.spans(self, window: Window) -> List<Span> {
+  var spans = List<Span>()
+  for index, step in @steps {
+    start = max(step.arrived, window.start)
+    end = min(@steps.get(index + 1)?.arrived else window.end, window.end)
+    if start < end { spans.push(Span { created: step.created, start, end }) }
+  }
+
+  spans
 }

@@ -1,0 +1,76 @@
+// Cases that were worked out by hand.
+import staleness { ArrivedBeforeCreated, History, Report }
+
+fn at(seconds: Int) -> Moment { Moment.from_seconds(seconds) }
+
+// Each update is (source, created, arrived), in seconds.
+fn history_of(updates: [(Str, Int, Int)]) -> History {
+  var history = History.new()
+  for (source, created, arrived) in updates { history.record(source, at(created), at(arrived)) }
+  history
+}
+
+// Measures one source, whose updates are (created, arrived), against a limit of 5s.
+fn measure_one(updates: [(Int, Int)], start: Int, end: Int) -> Report {
+  history = history_of(updates.map(((created, arrived)) => ("feed", created, arrived)))
+  history.measure("feed", start: at(start), end: at(end), limit: 5s)
+}
+
+test "age grows with the clock, and drops when an update arrives" {
+  // It goes from 1s to 7s, and then from 2s to 4s.
+  report = measure_one([(0, 1), (5, 7)], 1, 9)
+  expect report.total.square_seconds() == 30.0
+  expect report.age?.average == 3.75s and report.age?.peak == 7s
+  expect report.over_limit == 2s
+}
+
+test "time before the first update is unknown, and isn't in any other measure" {
+  report = measure_one([(99, 100)], 0, 102)
+  expect report.unknown == 100s and report.known == 2s
+  expect report.age?.average == 2s and report.age?.peak == 3s and report.over_limit == 0s
+}
+
+test "a source that has sent nothing has no age" {
+  report = measure_one([], 0, 10)
+  expect report.unknown == 10s and report.age is none and report.over_limit == 0s
+}
+
+test "an update from before the window goes on aging inside it" {
+  report = measure_one([(0, 1)], 10, 20)
+  expect report.unknown == 0s and report.age?.average == 15s and report.over_limit == 10s
+}
+
+test "a peak that ends as the window starts isn't in it" {
+  expect measure_one([(0, 0), (10, 10)], 10, 12).age?.peak == 2s
+}
+
+test "an empty window has no age" {
+  report = measure_one([(0, 1)], 5, 5)
+  expect report.known == 0s and report.unknown == 0s and report.age is none
+}
+
+test "the longest window there is doesn't overflow" {
+  first = try Moment.checked_from_micros(-(1 << 59))
+  last = try Moment.checked_from_micros(1 << 59)
+  var history = History.new()
+  history.record("feed", first, first)
+  report = history.measure("feed", first, last, limit: 0s)
+  expect report.total.doubled_square_micros == i128(1 << 60) * (1 << 60)
+  expect report.age?.average == (last - first) / 2 and report.age?.peak == last - first
+  expect report.over_limit == last - first
+}
+
+test "an update that arrives before it's created is refused, and isn't recorded" {
+  var history = History.new()
+  refusal = ArrivedBeforeCreated { source: "feed", created: at(3), arrived: at(1) }
+  expect history.record("feed", at(3), at(1)) fails ArrivedBeforeCreated { source: "feed", .. }
+  expect history.measure("feed", at(0), at(9), 5s).age is none
+  expect "{refusal}"
+    == "an update from feed arrived at 1970-01-01T00:00:01.000Z, 2s before it was created"
+}
+
+test "a query that makes no sense is refused" {
+  history = History.new()
+  expect history.measure("feed", at(1), at(0), 5s) fails :ends_before_start
+  expect history.measure("feed", at(0), at(1), -1us) fails :negative_limit
+}
