@@ -1,0 +1,87 @@
+// Compares the package with a slow model, which looks at every update in every microsecond.
+import random
+import staleness { AccumulatedAge, Age, History, Report }
+
+// Times are in microseconds. The ranges are small so that ties are common.
+type Name = a | b | c | d | e
+type Tick = Int where -10 <= it <= 20
+type Ticks = Int where 0 <= it <= 12
+data Event { source: Name, created: Tick, delay: Ticks }
+data Query { source: Name, start: Tick, length: Ticks, limit: Ticks }
+
+fn at(tick: Int) -> Moment { Moment.epoch() + tick * 1us }
+
+fn Event.has_arrived_by(self, tick: Int) -> Bool { @created + @delay <= tick }
+
+fn age_of(events: [Event], source: Name, tick: Int) -> Int? {
+  events
+    .filter(event => event.source == source and event.has_arrived_by(tick))
+    .map(event => tick - event.created)
+    .min()
+}
+
+// A microsecond that starts at age n has an average age of n + 1/2.
+fn accumulated(ages: [Int]) -> AccumulatedAge {
+  AccumulatedAge { doubled_square_micros: ages.sum(age => 2 * age + 1) }
+}
+
+fn average(ages: [Int]) -> Duration {
+  mean = F64(ages.sum()) / F64(ages.size) + 0.5
+  (mean.round().to_int() else panic("there are no ages")) * 1us
+}
+
+fn modeled(events: [Event], query: Query) -> Report {
+  var ages = List<Int>()
+  for tick in query.start..query.start + query.length {
+    if age_of(events, query.source, tick) is some(age) { ages.push(age) }
+  }
+
+  Report {
+    unknown: (query.length - ages.size) * 1us,
+    known: ages.size * 1us,
+    over_limit: ages.count(age => F64(age) + 0.5 > F64(query.limit)) * 1us,
+    age: ages.max().map(oldest => Age { average: average(ages), peak: (oldest + 1) * 1us }),
+    total: accumulated(ages),
+  }
+}
+
+fn measured(events: [Event], query: Query) -> Report {
+  var history = History.new()
+  for event in events {
+    history.record(event.source.name, at(event.created), at(event.created + event.delay))
+  }
+
+  end = at(query.start + query.length)
+  history.measure(query.source.name, at(query.start), end, query.limit * 1us)
+}
+
+test "a report is the same as the model's" (events: List<Event>, query: Query) {
+  expect measured(events, query) == modeled(events, query)
+}
+
+test "the order of recording makes no difference" (events: List<Event>, query: Query, seed: u64) {
+  var shuffled = copy events, rng = random.new(seed)
+  rng.shuffle(edit shuffled)
+  expect measured(shuffled, query) == measured(events, query)
+}
+
+// Generated lists are mostly short, and leave most of a window unknown.
+test "busy histories agree with the model" {
+  var rng = random.new(1)
+  for _ in 0..1000 {
+    events = List.filled_by(rng.below(80), _ => {
+      Event { source: any_name(edit rng), created: rng.below(31) - 10, delay: rng.below(13) }
+    })
+
+    query = Query {
+      source: any_name(edit rng),
+      start: rng.below(31) - 10,
+      length: rng.below(13),
+      limit: rng.below(13),
+    }
+
+    expect measured(events, query) == modeled(events, query)
+  }
+}
+
+fn any_name(edit rng: random.Rng) -> Name { Name.all[rng.below(Name.all.size)] }
