@@ -21,6 +21,7 @@
 7. The order in which I report updates makes no difference.
 
 ## Other rules
-- Averages are rounded to the nearest microsecond, and a half is rounded up.
+- Averages are rounded to the nearest microsecond, and a half is rounded up. The delivery average
+  takes what's left, so that the two shares add up to the rounded average too.
 - Source names are compared byte for byte, and any text is a name.
 - An empty window is allowed, and has no age.

@@ -5,6 +5,7 @@ pub module
 
 import ./src/measure { measure }
 import ./src/report
+import ./src/source { Source }
 import ./src/timeline { Update }
 import ./src/window { Window }
 
@@ -34,7 +35,7 @@ InvalidQuery is Shown {
 }
 
 // The updates of any number of sources, each known by its name.
-pub type History { sources: Map<Text, List<Update>> }
+pub type History { sources: Map<Text, Source> }
 
 pub fn History.new() -> History { History { sources: Map() } }
 
@@ -42,7 +43,7 @@ pub fn History.new() -> History { History { sources: Map() } }
 pub fn History.record(edit self, source: Str, created: Moment, arrived: Moment)
     fails ArrivedBeforeCreated {
   if arrived < created { fail ArrivedBeforeCreated { source, created, arrived } }
-  @sources.get_or_insert(source, []).push(Update { created, arrived })
+  @sources.get_or_insert(source, Source.new()).record(Update { created, arrived })
 }
 
 // Measures a source from `start` up to, but not including, `end`.
@@ -50,5 +51,5 @@ pub fn History.measure(self, source: Str, start: Moment, end: Moment, limit: Dur
     fails InvalidQuery {
   if end < start { fail :ends_before_start }
   if limit < 0s { fail :negative_limit }
-  measure(@sources.get(source) else [], Window { start, end }, limit)
+  measure(@sources.get(source) else Source.new(), Window { start, end }, limit)
 }

@@ -1,27 +1,40 @@
 // Turns recorded updates into a report.
 import ./report { AccumulatedAge, Age, Report }
+import ./source { Source }
 import ./span { Totals }
-import ./timeline { Timeline, Update }
+import ./timeline { Timeline }
 import ./window { Window }
 
-pub fn measure(updates: [Update], window: Window, limit: Duration) -> Report {
-  actual = Totals.of(Timeline.of(updates, window).spans(window), limit)
+pub fn measure(source: Source, window: Window, limit: Duration) -> Report {
+  actual = Totals.of(Timeline.of(source.delivered, window).spans(window), limit)
+
+  // Instant delivery would also end the unknown time sooner, but that time has no age to divide.
+  known = Window { start: window.end - actual.length, end: window.end }
+  instant = Totals.of(Timeline.of(source.instant, known).spans(known), limit)
+
   Report {
     unknown: window.length() - actual.length,
     known: actual.length,
     over_limit: actual.over_limit,
-    age: age(actual),
+    age: age(actual, instant),
     total: AccumulatedAge { doubled_square_micros: actual.doubled_area },
+    production: AccumulatedAge { doubled_square_micros: instant.doubled_area },
+    delivery: AccumulatedAge { doubled_square_micros: actual.doubled_area - instant.doubled_area },
   }
 }
 
-fn age(actual: Totals) -> Age? {
+fn age(actual: Totals, instant: Totals) -> Age? {
   if actual.length == 0s { return none }
-  Age { average: average(actual.doubled_area, actual.length), peak: actual.peak }
+  average = mean(actual.doubled_area, actual.length)
+  average_production = mean(instant.doubled_area, actual.length)
+
+  // If delivery were rounded by itself, the two shares might miss the average by a microsecond.
+  average_delivery = average - average_production
+  Age { average, average_production, average_delivery, peak: actual.peak }
 }
 
 // Rounds to the nearest microsecond, and a half upward.
-fn average(doubled_area: i128, length: Duration) -> Duration {
+fn mean(doubled_area: i128, length: Duration) -> Duration {
   micros = i128(length.micros())
   Int((doubled_area + micros) / (2 * micros)) * 1us
 }

@@ -74,3 +74,24 @@ test "a query that makes no sense is refused" {
   expect history.measure("feed", at(1), at(0), 5s) fails :ends_before_start
   expect history.measure("feed", at(0), at(1), -1us) fails :negative_limit
 }
+
+test "updates that are quick but rare are stale because of production" {
+  age = try measure_one([(0, 1), (60, 61), (120, 121)], 1, 121).age
+  expect age.average_production == 30s and age.average_delivery == 1s
+}
+
+test "updates that are frequent but slow are stale because of delivery" {
+  age = try measure_one(List.filled_by(100, second => (second, second + 30)), 30, 90).age
+  expect age.average_production == 500ms and age.average_delivery == 30s
+}
+
+test "an outage is delivery's fault if the source kept producing" {
+  backlog = List.filled_by(10, second => (second, if second == 0 { 0 } else { 10 }))
+  report = measure_one(backlog, 0, 10)
+  expect report.production.square_seconds() == 5.0 and report.delivery.square_seconds() == 45.0
+}
+
+test "the first update's time in transit is in neither share" {
+  report = measure_one([(0, 8)], 0, 10)
+  expect report.production.square_seconds() == 18.0 and report.delivery.square_seconds() == 0.0
+}

@@ -31,17 +31,29 @@ fn average(ages: [Int]) -> Duration {
 }
 
 fn modeled(events: [Event], query: Query) -> Report {
-  var ages = List<Int>()
+  undelayed = events.map(event => Event { ..event, delay: 0 })
+  var ages = List<Int>(), production = List<Int>(), delivery = 0
   for tick in query.start..query.start + query.length {
-    if age_of(events, query.source, tick) is some(age) { ages.push(age) }
+    age = age_of(events, query.source, tick) else continue
+    best = age_of(undelayed, query.source, tick) else panic("what has arrived was created")
+    ages.push(age)
+    production.push(best)
+    delivery += age - best
   }
 
   Report {
     unknown: (query.length - ages.size) * 1us,
     known: ages.size * 1us,
     over_limit: ages.count(age => F64(age) + 0.5 > F64(query.limit)) * 1us,
-    age: ages.max().map(oldest => Age { average: average(ages), peak: (oldest + 1) * 1us }),
+    age: ages.max().map(oldest => Age {
+      average: average(ages),
+      average_production: average(production),
+      average_delivery: average(ages) - average(production),
+      peak: (oldest + 1) * 1us,
+    }),
     total: accumulated(ages),
+    production: accumulated(production),
+    delivery: AccumulatedAge { doubled_square_micros: 2 * delivery },
   }
 }
 

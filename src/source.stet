@@ -1,0 +1,15 @@
+// What has been recorded about one source.
+import ./timeline { Update }
+
+pub type Source {
+  pub readonly delivered: List<Update> = [],
+  // Every update as it would have been if it had arrived the instant that it was created.
+  pub readonly instant: List<Update> = [],
+}
+
+pub fn Source.new() -> Source { Source {} }
+
+pub fn Source.record(edit self, update: Update) {
+  @instant.push(Update { created: update.created, arrived: update.created })
+  @delivered.push(update)
+}
