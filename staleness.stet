@@ -46,6 +46,12 @@ pub fn History.record(edit self, source: Str, created: Moment, arrived: Moment)
   @sources.get_or_insert(source, Source.new()).record(Update { created, arrived })
 }
 
+// Records an update that was lost or is still on its way. Otherwise the gap that it leaves would
+// look like slow production. If it does arrive, call `record` as usual.
+pub fn History.record_undelivered(edit self, source: Str, created: Moment) {
+  @sources.get_or_insert(source, Source.new()).record_creation(created)
+}
+
 // Measures a source from `start` up to, but not including, `end`.
 pub fn History.measure(self, source: Str, start: Moment, end: Moment, limit: Duration) -> Report
     fails InvalidQuery {

@@ -10,6 +10,10 @@ pub type Source {
 pub fn Source.new() -> Source { Source {} }
 
 pub fn Source.record(edit self, update: Update) {
-  @instant.push(Update { created: update.created, arrived: update.created })
+  @record_creation(update.created)
   @delivered.push(update)
+}
+
+pub fn Source.record_creation(edit self, created: Moment) {
+  @instant.push(Update { created, arrived: created })
 }

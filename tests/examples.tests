@@ -95,3 +95,17 @@ test "the first update's time in transit is in neither share" {
   report = measure_one([(0, 8)], 0, 10)
   expect report.production.square_seconds() == 18.0 and report.delivery.square_seconds() == 0.0
 }
+
+test "a lost update moves age from production to delivery, and doesn't change the total" {
+  var history = history_of([("feed", 0, 0)])
+  history.record_undelivered("feed", at(4))
+  report = history.measure("feed", at(0), at(10), 5s)
+  expect report.total.square_seconds() == 50.0 and report.delivery.square_seconds() == 24.0
+}
+
+test "an update that was recorded on its way counts once when it arrives" {
+  var history = history_of([("feed", 0, 0)])
+  history.record_undelivered("feed", at(4))
+  history.record("feed", at(4), at(7))
+  expect history.measure("feed", at(0), at(10), 5s) == measure_one([(0, 0), (4, 7)], 0, 10)
+}

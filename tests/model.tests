@@ -6,12 +6,14 @@ import staleness { AccumulatedAge, Age, History, Report }
 type Name = a | b | c | d | e
 type Tick = Int where -10 <= it <= 20
 type Ticks = Int where 0 <= it <= 12
-data Event { source: Name, created: Tick, delay: Ticks }
+data Event { source: Name, created: Tick, delay: Ticks? }  // One with no delay never arrives.
 data Query { source: Name, start: Tick, length: Ticks, limit: Ticks }
 
 fn at(tick: Int) -> Moment { Moment.epoch() + tick * 1us }
 
-fn Event.has_arrived_by(self, tick: Int) -> Bool { @created + @delay <= tick }
+fn Event.has_arrived_by(self, tick: Int) -> Bool {
+  @delay is some(delay) and @created + delay <= tick
+}
 
 fn age_of(events: [Event], source: Name, tick: Int) -> Int? {
   events
@@ -60,7 +62,11 @@ fn modeled(events: [Event], query: Query) -> Report {
 fn measured(events: [Event], query: Query) -> Report {
   var history = History.new()
   for event in events {
-    history.record(event.source.name, at(event.created), at(event.created + event.delay))
+    if event.delay is some(delay) {
+      history.record(event.source.name, at(event.created), at(event.created + delay))
+    } else {
+      history.record_undelivered(event.source.name, at(event.created))
+    }
   }
 
   end = at(query.start + query.length)
@@ -82,7 +88,8 @@ test "busy histories agree with the model" {
   var rng = random.new(1)
   for _ in 0..1000 {
     events = List.filled_by(rng.below(80), _ => {
-      Event { source: any_name(edit rng), created: rng.below(31) - 10, delay: rng.below(13) }
+      delay: Ticks? = if rng.below(5) == 0 { none } else { rng.below(13) }
+      Event { source: any_name(edit rng), created: rng.below(31) - 10, delay }
     })
 
     query = Query {
