@@ -3,7 +3,7 @@
 
 pub module
 
-import ./src/measure { measure }
+import ./src/measure { Input, measure }
 import ./src/report
 import ./src/source { Source }
 import ./src/timeline { Update }
@@ -23,11 +23,12 @@ ArrivedBeforeCreated is Shown {
   }
 }
 
-pub type InvalidQuery = ends_before_start | negative_limit
+pub type InvalidQuery = no_inputs | ends_before_start | negative_limit
 
 InvalidQuery is Shown {
   fn text(self) -> Text {
     match self {
+      :no_inputs => "a view needs at least one input"
       :ends_before_start => "the window ends before it starts"
       :negative_limit => "the age limit is negative"
     }
@@ -52,10 +53,18 @@ pub fn History.record_undelivered(edit self, source: Str, created: Moment) {
   @sources.get_or_insert(source, Source.new()).record_creation(created)
 }
 
-// Measures a source from `start` up to, but not including, `end`.
-pub fn History.measure(self, source: Str, start: Moment, end: Moment, limit: Duration) -> Report
+// Measures a view that's only as fresh as the oldest of its inputs, from `start` up to but not
+// including `end`. To measure a source by itself, make it the only input.
+pub fn History.measure(self, inputs: [Str], start: Moment, end: Moment, limit: Duration) -> Report
     fails InvalidQuery {
+  if inputs.is_empty() { fail :no_inputs }
   if end < start { fail :ends_before_start }
   if limit < 0s { fail :negative_limit }
-  measure(@sources.get(source) else Source.new(), Window { start, end }, limit)
+  measure(Set.of(inputs).keys().map(name => @input(name)), Window { start, end }, limit)
+}
+
+// A name that was never recorded isn't refused, since a source that's silent looks just the same.
+fn History.input(self, name: Str) -> Input {
+  source = @sources.get(name) else return Input { name, delivered: [], instant: [] }
+  Input { name, delivered: source.delivered, instant: source.instant }
 }

@@ -1,16 +1,21 @@
 // Turns recorded updates into a report.
 import ./report { AccumulatedAge, Age, Report }
-import ./source { Source }
 import ./span { Totals }
-import ./timeline { Timeline }
+import ./timeline { Timeline, Update }
 import ./window { Window }
 
-pub fn measure(source: Source, window: Window, limit: Duration) -> Report {
-  actual = Totals.of(Timeline.of(source.delivered, window).spans(window), limit)
+pub data Input { name: Str, delivered: [Update], instant: [Update] }
+
+pub fn measure(inputs: [Input], window: Window, limit: Duration) -> Report {
+  require not inputs.is_empty()
+
+  timelines = inputs.map(input => Timeline.of(input.delivered, window))
+  actual = Totals.of(Timeline.oldest_of(timelines).spans(window), limit)
 
   // Instant delivery would also end the unknown time sooner, but that time has no age to divide.
   known = Window { start: window.end - actual.length, end: window.end }
-  instant = Totals.of(Timeline.of(source.instant, known).spans(known), limit)
+  instant_timelines = inputs.map(input => Timeline.of(input.instant, known))
+  instant = Totals.of(Timeline.oldest_of(instant_timelines).spans(known), limit)
 
   Report {
     unknown: window.length() - actual.length,

@@ -36,6 +36,34 @@ fn Update.is_newer_than(self, other: Update?) -> Bool {
   if other is some(update) { @created > update.created } else { true }
 }
 
+// Returns the timeline of a view, which is only as fresh as the oldest of its inputs. Merging by
+// halves visits each step about log2(inputs.size) times.
+pub fn Timeline.oldest_of(inputs: [Timeline]) -> Timeline {
+  require not inputs.is_empty()
+
+  if inputs.size == 1 { return inputs[0] }
+  half = inputs.size / 2
+  older_of(Timeline.oldest_of(inputs[..half]), Timeline.oldest_of(inputs[half..]))
+}
+
+fn older_of(left: Timeline, right: Timeline) -> Timeline {
+  var merged = Timeline {}, i = 0, j = 0
+  while i < left.steps.size and j < right.steps.size {
+    a = left.steps[i]
+    b = right.steps[j]
+
+    // Once both have arrived, the view is as fresh as the older, until that one is replaced.
+    merged.receive(Update {
+      created: min(a.created, b.created),
+      arrived: max(a.arrived, b.arrived),
+    })
+
+    if a.created <= b.created { i += 1 } else { j += 1 }
+  }
+
+  merged
+}
+
 fn Timeline.receive(edit self, update: Update) {
   require if @steps.last() is some(last) { last.arrived <= update.arrived }
 

@@ -13,7 +13,7 @@ fn history_of(updates: [(Str, Int, Int)]) -> History {
 // Measures one source, whose updates are (created, arrived), against a limit of 5s.
 fn measure_one(updates: [(Int, Int)], start: Int, end: Int) -> Report {
   history = history_of(updates.map(((created, arrived)) => ("feed", created, arrived)))
-  history.measure("feed", start: at(start), end: at(end), limit: 5s)
+  history.measure(["feed"], start: at(start), end: at(end), limit: 5s)
 }
 
 test "age grows with the clock, and drops when an update arrives" {
@@ -54,7 +54,7 @@ test "the longest window there is doesn't overflow" {
   last = try Moment.checked_from_micros(1 << 59)
   var history = History.new()
   history.record("feed", first, first)
-  report = history.measure("feed", first, last, limit: 0s)
+  report = history.measure(["feed"], first, last, limit: 0s)
   expect report.total.doubled_square_micros == i128(1 << 60) * (1 << 60)
   expect report.age?.average == (last - first) / 2 and report.age?.peak == last - first
   expect report.over_limit == last - first
@@ -64,15 +64,16 @@ test "an update that arrives before it's created is refused, and isn't recorded"
   var history = History.new()
   refusal = ArrivedBeforeCreated { source: "feed", created: at(3), arrived: at(1) }
   expect history.record("feed", at(3), at(1)) fails ArrivedBeforeCreated { source: "feed", .. }
-  expect history.measure("feed", at(0), at(9), 5s).age is none
+  expect history.measure(["feed"], at(0), at(9), 5s).age is none
   expect "{refusal}"
     == "an update from feed arrived at 1970-01-01T00:00:01.000Z, 2s before it was created"
 }
 
 test "a query that makes no sense is refused" {
   history = History.new()
-  expect history.measure("feed", at(1), at(0), 5s) fails :ends_before_start
-  expect history.measure("feed", at(0), at(1), -1us) fails :negative_limit
+  expect history.measure([], at(0), at(1), 5s) fails :no_inputs
+  expect history.measure(["feed"], at(1), at(0), 5s) fails :ends_before_start
+  expect history.measure(["feed"], at(0), at(1), -1us) fails :negative_limit
 }
 
 test "updates that are quick but rare are stale because of production" {
@@ -99,7 +100,7 @@ test "the first update's time in transit is in neither share" {
 test "a lost update moves age from production to delivery, and doesn't change the total" {
   var history = history_of([("feed", 0, 0)])
   history.record_undelivered("feed", at(4))
-  report = history.measure("feed", at(0), at(10), 5s)
+  report = history.measure(["feed"], at(0), at(10), 5s)
   expect report.total.square_seconds() == 50.0 and report.delivery.square_seconds() == 24.0
 }
 
@@ -107,5 +108,26 @@ test "an update that was recorded on its way counts once when it arrives" {
   var history = history_of([("feed", 0, 0)])
   history.record_undelivered("feed", at(4))
   history.record("feed", at(4), at(7))
-  expect history.measure("feed", at(0), at(10), 5s) == measure_one([(0, 0), (4, 7)], 0, 10)
+  expect history.measure(["feed"], at(0), at(10), 5s) == measure_one([(0, 0), (4, 7)], 0, 10)
+}
+
+test "a view is as old as its oldest input, and unknown until it has them all" {
+  // Its age follows "a" from 2s to 6s, and then "b" from 4s to 8s.
+  history = history_of([("a", 0, 0), ("b", 2, 2), ("a", 6, 6), ("unused", 0, 9)])
+  report = history.measure(["a", "b"], at(0), at(10), 5s)
+  expect report.unknown == 2s and report.over_limit == 4s
+  expect report.age?.average == 5s and report.age?.peak == 8s
+}
+
+test "a view's delivery share is only what instant delivery would save" {
+  // The update to "stalled" is held up, but the view would still have to wait for "rare".
+  history = history_of([("stalled", 0, 0), ("stalled", 9, 99), ("rare", 1, 1)])
+  age = try history.measure(["stalled", "rare"], at(10), at(20), 5s).age
+  expect age.average_production == 14s and age.average_delivery == 1s
+}
+
+test "a view's inputs can be names that were made at run time" {
+  names: List<Text> = List.filled_by(2, n => "sensor {n}")
+  history = history_of([("sensor 0", 0, 0), ("sensor 1", 3, 3)])
+  expect history.measure(names, at(0), at(10), 5s).unknown == 3s
 }

@@ -7,7 +7,7 @@ type Name = a | b | c | d | e
 type Tick = Int where -10 <= it <= 20
 type Ticks = Int where 0 <= it <= 12
 data Event { source: Name, created: Tick, delay: Ticks? }  // One with no delay never arrives.
-data Query { source: Name, start: Tick, length: Ticks, limit: Ticks }
+data Query { inputs: List<Name>, start: Tick, length: Ticks, limit: Ticks } where inputs.size > 0
 
 fn at(tick: Int) -> Moment { Moment.epoch() + tick * 1us }
 
@@ -20,6 +20,12 @@ fn age_of(events: [Event], source: Name, tick: Int) -> Int? {
     .filter(event => event.source == source and event.has_arrived_by(tick))
     .map(event => tick - event.created)
     .min()
+}
+
+fn view_age(events: [Event], inputs: [Name], tick: Int) -> Int? {
+  var oldest = 0
+  for input in inputs { oldest = max(oldest, try age_of(events, input, tick)) }
+  oldest
 }
 
 // A microsecond that starts at age n has an average age of n + 1/2.
@@ -36,8 +42,8 @@ fn modeled(events: [Event], query: Query) -> Report {
   undelayed = events.map(event => Event { ..event, delay: 0 })
   var ages = List<Int>(), production = List<Int>(), delivery = 0
   for tick in query.start..query.start + query.length {
-    age = age_of(events, query.source, tick) else continue
-    best = age_of(undelayed, query.source, tick) else panic("what has arrived was created")
+    age = view_age(events, query.inputs, tick) else continue
+    best = view_age(undelayed, query.inputs, tick) else panic("what has arrived was created")
     ages.push(age)
     production.push(best)
     delivery += age - best
@@ -70,7 +76,7 @@ fn measured(events: [Event], query: Query) -> Report {
   }
 
   end = at(query.start + query.length)
-  history.measure(query.source.name, at(query.start), end, query.limit * 1us)
+  history.measure(query.inputs.map(input => input.name), at(query.start), end, query.limit * 1us)
 }
 
 test "a report is the same as the model's" (events: List<Event>, query: Query) {
@@ -93,7 +99,7 @@ test "busy histories agree with the model" {
     })
 
     query = Query {
-      source: any_name(edit rng),
+      inputs: List.filled_by(1 + rng.below(6), _ => any_name(edit rng)),
       start: rng.below(31) - 10,
       length: rng.below(13),
       limit: rng.below(13),
