@@ -10,6 +10,7 @@ import ./src/timeline { Update }
 import ./src/window { Window }
 
 pub type Report = report.Report
+pub type SourceReport = report.SourceReport
 pub type Age = report.Age
 pub type AccumulatedAge = report.AccumulatedAge
 

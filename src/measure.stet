@@ -1,5 +1,5 @@
 // Turns recorded updates into a report.
-import ./report { AccumulatedAge, Age, Report }
+import ./report { AccumulatedAge, Age, Report, SourceReport }
 import ./span { Totals }
 import ./timeline { Timeline, Update }
 import ./window { Window }
@@ -25,6 +25,18 @@ pub fn measure(inputs: [Input], window: Window, limit: Duration) -> Report {
     total: AccumulatedAge { doubled_square_micros: actual.doubled_area },
     production: AccumulatedAge { doubled_square_micros: instant.doubled_area },
     delivery: AccumulatedAge { doubled_square_micros: actual.doubled_area - instant.doubled_area },
+    sources: List.filled_by(inputs.size, i => source_report(inputs[i], timelines[i], window)),
+  }
+}
+
+fn source_report(input: Input, timeline: Timeline, window: Window) -> SourceReport {
+  spans = timeline.spans(window)
+  received = input.delivered.count(update => window.has(update.arrived))
+  SourceReport {
+    name: input.name,
+    unknown: (spans.first()?.start else window.end) - window.start,
+    received,
+    wasted: received - timeline.steps.count(step => window.has(step.arrived)),
   }
 }
 

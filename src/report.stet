@@ -17,8 +17,18 @@ pub data Age {
   peak: Duration,
 }
 
+pub data SourceReport {
+  name: Text,
+  // The time in the window before this source's first update arrived.
+  unknown: Duration,
+  // The number of its updates that arrived in the window.
+  received: Int,
+  // How many of those didn't make the source any fresher.
+  wasted: Int,
+}
+
 pub data Report {
-  // The time before the first update arrived. No other measure includes it.
+  // The time before every input had delivered its first update. No other measure includes it.
   unknown: Duration,
   // The rest of the window.
   known: Duration,
@@ -31,4 +41,6 @@ pub data Report {
   production: AccumulatedAge,
   // The rest, which is there because newer information existed and hadn't arrived.
   delivery: AccumulatedAge,
+  // One for each input, in the order that they were named.
+  sources: List<SourceReport>,
 }

@@ -131,3 +131,28 @@ test "a view's inputs can be names that were made at run time" {
   history = history_of([("sensor 0", 0, 0), ("sensor 1", 3, 3)])
   expect history.measure(names, at(0), at(10), 5s).unknown == 3s
 }
+
+test "an update that's older than one already received is wasted, and changes no age" {
+  before = measure_one([(0, 0), (4, 5)], 0, 10)
+  after = measure_one([(0, 0), (4, 5), (2, 7)], 0, 10)
+  expect before.sources[0].wasted == 0
+  expect after.sources[0].received == 3 and after.sources[0].wasted == 1
+  expect after.total == before.total and after.age?.peak == before.age?.peak
+}
+
+test "repeats are wasted, and so is all but the newest of a batch" {
+  expect measure_one([(1, 2), (1, 2), (1, 3)], 0, 10).sources[0].wasted == 2
+  expect measure_one([(1, 5), (2, 5), (3, 5)], 0, 10).sources[0].wasted == 2
+}
+
+test "an update is counted in the window that it arrives in" {
+  updates = [(3, 4), (1, 5), (2, 10)]
+  expect measure_one(updates, 0, 5).sources[0].wasted == 0
+  expect measure_one(updates, 5, 10).sources[0].wasted == 1
+}
+
+test "a report shows which input kept the view unknown, and lists a repeated input once" {
+  report = history_of([("a", 0, 1)]).measure(["silent", "a", "silent"], at(0), at(10), 5s)
+  expect report.unknown == 10s
+  expect report.sources.map(source => "{source.name} {source.unknown}") == ["silent 10s", "a 1s"]
+}

@@ -1,6 +1,6 @@
 // Compares the package with a slow model, which looks at every update in every microsecond.
 import random
-import staleness { AccumulatedAge, Age, History, Report }
+import staleness { AccumulatedAge, Age, History, Report, SourceReport }
 
 // Times are in microseconds. The ranges are small so that ties are common.
 type Name = a | b | c | d | e
@@ -10,6 +10,14 @@ data Event { source: Name, created: Tick, delay: Ticks? }  // One with no delay 
 data Query { inputs: List<Name>, start: Tick, length: Ticks, limit: Ticks } where inputs.size > 0
 
 fn at(tick: Int) -> Moment { Moment.epoch() + tick * 1us }
+
+fn Query.ticks(self) -> List<Int> { List.filled_by(@length, offset => @start + offset) }
+
+fn Query.distinct_inputs(self) -> List<Name> {
+  var names = List<Name>()
+  for input in @inputs { names.push_unique(input) }
+  names
+}
 
 fn Event.has_arrived_by(self, tick: Int) -> Bool {
   @delay is some(delay) and @created + delay <= tick
@@ -38,10 +46,40 @@ fn average(ages: [Int]) -> Duration {
   (mean.round().to_int() else panic("there are no ages")) * 1us
 }
 
+fn modeled_source(events: [Event], query: Query, source: Name) -> SourceReport {
+  var received = 0, wasted = 0
+  for index, event in events {
+    arrived = event.created + (event.delay else continue)
+    if event.source != source or not query.ticks().has(arrived) { continue }
+    received += 1
+    if is_wasted(events, index, arrived) { wasted += 1 }
+  }
+
+  SourceReport {
+    name: source.name,
+    unknown: query.ticks().count(tick => age_of(events, source, tick) is none) * 1us,
+    received,
+    wasted,
+  }
+}
+
+fn is_wasted(events: [Event], index: Int, arrived: Int) -> Bool {
+  event = events[index]
+  for other_index, other in events {
+    if other.source != event.source or not other.has_arrived_by(arrived) { continue }
+    came_first = other.has_arrived_by(arrived - 1) or other_index < index
+    if other.created > event.created or (other.created == event.created and came_first) {
+      return true
+    }
+  }
+
+  false
+}
+
 fn modeled(events: [Event], query: Query) -> Report {
   undelayed = events.map(event => Event { ..event, delay: 0 })
   var ages = List<Int>(), production = List<Int>(), delivery = 0
-  for tick in query.start..query.start + query.length {
+  for tick in query.ticks() {
     age = view_age(events, query.inputs, tick) else continue
     best = view_age(undelayed, query.inputs, tick) else panic("what has arrived was created")
     ages.push(age)
@@ -62,6 +100,7 @@ fn modeled(events: [Event], query: Query) -> Report {
     total: accumulated(ages),
     production: accumulated(production),
     delivery: AccumulatedAge { doubled_square_micros: 2 * delivery },
+    sources: query.distinct_inputs().map(input => modeled_source(events, query, input)),
   }
 }
 
