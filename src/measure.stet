@@ -1,6 +1,6 @@
 // Turns recorded updates into a report.
 import ./report { AccumulatedAge, Age, Report, SourceReport }
-import ./span { Totals }
+import ./span { Span, Totals }
 import ./timeline { Timeline, Update }
 import ./window { Window }
 
@@ -10,13 +10,15 @@ pub fn measure(inputs: [Input], window: Window, limit: Duration) -> Report {
   require not inputs.is_empty()
 
   timelines = inputs.map(input => Timeline.of(input.delivered, window))
-  actual = Totals.of(Timeline.oldest_of(timelines).spans(window), limit)
+  view = Timeline.oldest_of(timelines).spans(window)
+  actual = Totals.of(view, limit)
 
   // Instant delivery would also end the unknown time sooner, but that time has no age to divide.
   known = Window { start: window.end - actual.length, end: window.end }
   instant_timelines = inputs.map(input => Timeline.of(input.instant, known))
   instant = Totals.of(Timeline.oldest_of(instant_timelines).spans(known), limit)
 
+  sources = List.filled_by(inputs.size, i => source_report(inputs[i], timelines[i], view, window))
   Report {
     unknown: window.length() - actual.length,
     known: actual.length,
@@ -25,19 +27,26 @@ pub fn measure(inputs: [Input], window: Window, limit: Duration) -> Report {
     total: AccumulatedAge { doubled_square_micros: actual.doubled_area },
     production: AccumulatedAge { doubled_square_micros: instant.doubled_area },
     delivery: AccumulatedAge { doubled_square_micros: actual.doubled_area - instant.doubled_area },
-    sources: List.filled_by(inputs.size, i => source_report(inputs[i], timelines[i], window)),
+    most_to_blame: most_to_blame(sources),
+    sources,
   }
 }
 
-fn source_report(input: Input, timeline: Timeline, window: Window) -> SourceReport {
+fn source_report(input: Input, timeline: Timeline, view: [Span], window: Window) -> SourceReport {
   spans = timeline.spans(window)
   received = input.delivered.count(update => window.has(update.arrived))
   SourceReport {
     name: input.name,
     unknown: (spans.first()?.start else window.end) - window.start,
+    blamed: spans.sum(span => span.time_shared_with(view).micros()) * 1us,
     received,
     wasted: received - timeline.steps.count(step => window.has(step.arrived)),
   }
+}
+
+fn most_to_blame(sources: [SourceReport]) -> Text? {
+  worst = try sources.max_by(source => source.blamed)
+  if worst.blamed > 0s { worst.name } else { none }
 }
 
 fn age(actual: Totals, instant: Totals) -> Age? {

@@ -21,6 +21,8 @@ pub data SourceReport {
   name: Text,
   // The time in the window before this source's first update arrived.
   unknown: Duration,
+  // The view's known time in which no other input was older. Inputs that tie each get all of it.
+  blamed: Duration,
   // The number of its updates that arrived in the window.
   received: Int,
   // How many of those didn't make the source any fresher.
@@ -41,6 +43,9 @@ pub data Report {
   production: AccumulatedAge,
   // The rest, which is there because newer information existed and hadn't arrived.
   delivery: AccumulatedAge,
+  // The input that was blamed for longest, or the first of them to be named if there's a tie. This
+  // is none if there's no known time.
+  most_to_blame: Text?,
   // One for each input, in the order that they were named.
   sources: List<SourceReport>,
 }

@@ -17,6 +17,13 @@ pub fn Span.doubled_area(self) -> i128 {
   i128((@start - @created).micros() + @peak().micros()) * @length().micros()
 }
 
+// How much of this span a view spent at the same age. The view's spans have to be in order.
+pub fn Span.time_shared_with(self, view: [Span]) -> Duration {
+  other = view.get(view.partition_point(span => span.created < @created)) else return 0s
+  if other.created != @created { return 0s }
+  max(min(@end, other.end) - max(@start, other.start), 0s)
+}
+
 // The measures of several spans that don't overlap.
 pub data Totals {
   length: Duration = 0s,

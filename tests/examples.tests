@@ -156,3 +156,22 @@ test "a report shows which input kept the view unknown, and lists a repeated inp
   expect report.unknown == 10s
   expect report.sources.map(source => "{source.name} {source.unknown}") == ["silent 10s", "a 1s"]
 }
+
+test "blame goes by time, and not by the number of turns or the highest peak" {
+  // "spiky" is the oldest from 100s to 102s, with two different updates.
+  spiky: List<(Str, Int, Int)> = [("spiky", 0, 0), ("spiky", 1, 101), ("spiky", 102, 102)]
+  history = history_of(spiky + [("steady", 99, 99)])
+  report = history.measure(["spiky", "steady"], at(100), at(110), 5s)
+  expect report.sources.map(source => source.blamed) == [2s, 8s]
+  expect report.most_to_blame == "steady"
+}
+
+test "inputs that are equally old are both blamed, and the first to be named is picked" {
+  report = history_of([("a", 0, 1), ("b", 0, 2)]).measure(["b", "a"], at(0), at(10), 5s)
+  expect report.sources.map(source => source.blamed) == [8s, 8s]
+  expect report.most_to_blame == "b"
+}
+
+test "nobody is blamed for unknown time" {
+  expect history_of([("a", 0, 0)]).measure(["a", "b"], at(0), at(10), 5s).most_to_blame is none
+}

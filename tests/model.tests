@@ -36,6 +36,10 @@ fn view_age(events: [Event], inputs: [Name], tick: Int) -> Int? {
   oldest
 }
 
+fn is_oldest(events: [Event], inputs: [Name], source: Name, tick: Int) -> Bool {
+  view_age(events, inputs, tick) is some(age) and age_of(events, source, tick) == age
+}
+
 // A microsecond that starts at age n has an average age of n + 1/2.
 fn accumulated(ages: [Int]) -> AccumulatedAge {
   AccumulatedAge { doubled_square_micros: ages.sum(age => 2 * age + 1) }
@@ -58,6 +62,7 @@ fn modeled_source(events: [Event], query: Query, source: Name) -> SourceReport {
   SourceReport {
     name: source.name,
     unknown: query.ticks().count(tick => age_of(events, source, tick) is none) * 1us,
+    blamed: query.ticks().count(tick => is_oldest(events, query.inputs, source, tick)) * 1us,
     received,
     wasted,
   }
@@ -87,6 +92,8 @@ fn modeled(events: [Event], query: Query) -> Report {
     delivery += age - best
   }
 
+  sources = query.distinct_inputs().map(input => modeled_source(events, query, input))
+  worst = sources.first_where(source => sources.all(other => other.blamed <= source.blamed))
   Report {
     unknown: (query.length - ages.size) * 1us,
     known: ages.size * 1us,
@@ -100,7 +107,8 @@ fn modeled(events: [Event], query: Query) -> Report {
     total: accumulated(ages),
     production: accumulated(production),
     delivery: AccumulatedAge { doubled_square_micros: 2 * delivery },
-    sources: query.distinct_inputs().map(input => modeled_source(events, query, input)),
+    most_to_blame: if ages.is_empty() { none } else { worst?.name },
+    sources,
   }
 }
 
