@@ -1,0 +1,38 @@
+// Measures a million updates in shapes that would take hours if any step were quadratic.
+import staleness { History }
+
+const update_count = 1_000_000
+
+data WrongAnswer { source_count: Int }
+
+// The sources take turns to send, one each second, and every update takes 250ms to arrive.
+fn check_round_robin(source_count: Int) {
+  names = List.filled_by(source_count, n => "sensor {n}")
+  var history = History.new()
+
+  // Stepping by a prime visits every second, in a scrambled order.
+  for n in 0..=update_count {
+    second = n * 611_953 % (update_count + 1)
+    created = Moment.from_seconds(second)
+    history.record(names[second % source_count], created, arrived: created + 250ms)
+  }
+
+  // The window ends as the last update arrives, so it holds a whole number of turns.
+  began = Clock.monotonic()
+  report = history.measure(names, Moment.epoch(), Moment.from_seconds(update_count) + 250ms, 1s)
+  Console.print("{source_count.with_noun("source", "sources")}: {Clock.monotonic() - began}")
+
+  period = source_count * 1s
+  is_right = report.age is some(age)
+    and age.average_production == period - 500ms
+    and age.average_delivery == 250ms
+    and age.peak == period + 250ms
+    and report.unknown == period - 750ms
+    and report.most_to_blame == "sensor 0"
+
+  if not is_right { fail WrongAnswer { source_count } }
+}
+
+fn main() {
+  for source_count in [1, 1000, 100_000, update_count] { check_round_robin(source_count) }
+}
