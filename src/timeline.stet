@@ -1,4 +1,5 @@
 // Works out which update was the freshest at each moment.
+import ./meaning { newest, no_update }
 import ./span { Span }
 import ./window { Window }
 
@@ -6,20 +7,55 @@ pub data Update { created: Moment, arrived: Moment } where created <= arrived
 
 // The updates that improved freshness. Each is the freshest from its arrival until the next one's.
 pub type Timeline { pub readonly steps: List<Update> = [] }
+  claim every j in 0..@steps.size {
+    every i in 0..j {
+      @steps[i].created < @steps[j].created and @steps[i].arrived < @steps[j].arrived
+    }
+  }
+
+pub spec fn Timeline.at(self, tick: Int) -> Int { newest(@steps, tick) }
 
 // Returns a timeline that's right throughout the window, from updates in any order.
 pub fn Timeline.of(updates: [Update], window: Window) -> Timeline {
+  claim every tick: Int {
+    if window.has_tick(tick) { result.at(tick) == newest(updates, tick) }
+  }
+
+  relevant = relevant_updates(updates, window)
   var timeline = Timeline {}
-  for update in relevant_updates(updates, window) { timeline.receive(update) }
+  for index, update in relevant {
+    invariant every tick: Int { timeline.at(tick) == newest(relevant[..index], tick) }
+
+    timeline.receive(update)
+  }
+
   timeline
 }
 
 // Returns the updates that can matter in the window, in order of arrival. Only one from before it
 // can, which saves sorting a long history to measure a short window.
 fn relevant_updates(updates: [Update], window: Window) -> List<Update> {
+  claim every j in 0..result.size {
+    every i in 0..j { result[i].arrived <= result[j].arrived }
+  }
+
+  claim every tick: Int {
+    if window.has_tick(tick) { newest(result, tick) == newest(updates, tick) }
+  }
+
   var relevant = List<Update>()
   var carried_in: Update? = none
-  for update in updates {
+  for index, update in updates {
+    invariant every kept in relevant { updates.has(kept) }
+    invariant if carried_in is some(kept) { updates.has(kept) and kept.arrived < window.start }
+    invariant every seen in updates[..index] {
+      if window.has(seen.arrived) { relevant.has(seen) }
+    }
+
+    invariant every seen in updates[..index] {
+      if seen.arrived < window.start { not seen.is_newer_than(carried_in) }
+    }
+
     if window.has(update.arrived) {
       relevant.push(update)
     } else if update.arrived < window.start and update.is_newer_than(carried_in) {
@@ -40,6 +76,14 @@ fn Update.is_newer_than(self, other: Update?) -> Bool {
 // halves visits each step about log2(inputs.size) times.
 pub fn Timeline.oldest_of(inputs: [Timeline]) -> Timeline {
   require not inputs.is_empty()
+  decreases inputs.size
+  claim every tick: Int {
+    every input in inputs { result.at(tick) <= input.at(tick) }
+  }
+
+  claim every tick: Int {
+    any input in inputs { result.at(tick) == input.at(tick) }
+  }
 
   if inputs.size == 1 { return inputs[0] }
   half = inputs.size / 2
@@ -47,8 +91,18 @@ pub fn Timeline.oldest_of(inputs: [Timeline]) -> Timeline {
 }
 
 fn older_of(left: Timeline, right: Timeline) -> Timeline {
+  claim every tick: Int { result.at(tick) == min(left.at(tick), right.at(tick)) }
+
   var merged = Timeline {}, i = 0, j = 0
   while i < left.steps.size and j < right.steps.size {
+    decreases left.steps.size + right.steps.size - i - j
+
+    invariant every tick: Int { merged.at(tick) <= min(left.at(tick), right.at(tick)) }
+    invariant every tick: Int {
+      merged.at(tick) == min(left.at(tick), right.at(tick))
+        or (left.has_reached(i, tick) and right.has_reached(j, tick))
+    }
+
     a = left.steps[i]
     b = right.steps[j]
 
@@ -64,8 +118,14 @@ fn older_of(left: Timeline, right: Timeline) -> Timeline {
   merged
 }
 
+spec fn Timeline.has_reached(self, index: Int, tick: Int) -> Bool {
+  0 <= index < @steps.size and @steps[index].arrived.micros() <= tick
+}
+
 fn Timeline.receive(edit self, update: Update) {
   require if @steps.last() is some(last) { last.arrived <= update.arrived }
+  claim every step in @steps { step == update or (old @steps).has(step) }
+  claim every tick: Int { @at(tick) == newest(old @steps + [update], tick) }
 
   if not update.is_newer_than(@steps.last()) { return }
 

@@ -5,3 +5,5 @@ pub data Window { start: Moment, end: Moment } where start <= end
 pub fn Window.has(self, moment: Moment) -> Bool { @start <= moment < @end }
 
 pub fn Window.length(self) -> Duration { @end - @start }
+
+pub spec fn Window.has_tick(self, tick: Int) -> Bool { @start.micros() <= tick < @end.micros() }
