@@ -22,6 +22,10 @@ pub spec fn newest(updates: [Update], tick: Int) -> Int {
   if last.arrived.micros() <= tick { max(earlier, last.created.micros()) } else { earlier }
 }
 
+// Twice the integral over some ticks, given the age at the start of each. During a tick, the age
+// grows evenly from `age` to `age + 1`.
+pub spec fn doubled_integral(ages: [Int]) -> Int { ages.sum(age => 2 * age + 1) }
+
 // An update that's no newer than one which had arrived by then makes no difference at any time.
 pub proof fn overtaken_update_changes_nothing(updates: [Update], late: Update) {
   require any other in updates {

@@ -10,11 +10,12 @@ pub fn measure(inputs: [Input], window: Window, limit: Duration) -> Report {
   require not inputs.is_empty()
 
   timelines = inputs.map(input => Timeline.of(input.delivered, window))
-  view = Timeline.oldest_of(timelines).spans(window)
+  oldest = Timeline.oldest_of(timelines)
+  view = oldest.spans(window)
   actual = Totals.of(view, limit)
 
   // Instant delivery would also end the unknown time sooner, but that time has no age to divide.
-  known = Window { start: window.end - actual.length, end: window.end }
+  known = oldest.known_part(window)
   instant_timelines = inputs.map(input => Timeline.of(input.instant, known))
   instant = Totals.of(Timeline.oldest_of(instant_timelines).spans(known), limit)
 
@@ -37,7 +38,7 @@ fn source_report(input: Input, timeline: Timeline, view: [Span], window: Window)
   received = input.delivered.count(update => window.has(update.arrived))
   SourceReport {
     name: input.name,
-    unknown: (spans.first()?.start else window.end) - window.start,
+    unknown: timeline.known_part(window).start - window.start,
     blamed: spans.sum(span => span.time_shared_with(view).micros()) * 1us,
     received,
     wasted: received - timeline.steps.count(step => window.has(step.arrived)),

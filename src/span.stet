@@ -1,19 +1,36 @@
 // The arithmetic of age. Age is a sawtooth, which grows with the clock and drops when a newer
 // update arrives, and a span is one of its teeth.
 
+import ./meaning { doubled_integral }
+
 // A stretch of time in which the freshest update is the one that was created at `created`.
 pub data Span { created: Moment, start: Moment, end: Moment } where created <= start < end
+
+// The age at the start of each of its ticks.
+pub spec fn Span.ages(self) -> [Int] {
+  range_list(@start.micros() - @created.micros(), @end.micros() - @created.micros())
+}
+
+pub spec fn ages_in(spans: [Span]) -> [Int] { spans.flat_map(span => span.ages()) }
 
 pub fn Span.length(self) -> Duration { @end - @start }
 
 pub fn Span.peak(self) -> Duration { @end - @created }
 
 pub fn Span.time_over(self, limit: Duration) -> Duration {
+  claim result.micros() == @ages().count(age => age >= limit.micros()) by {
+    count_from((@start - @created).micros(), @peak().micros(), limit.micros())
+  }
+
   if @peak() <= limit { 0s } else { min(@peak() - limit, @length()) }
 }
 
 // Twice the integral of the age, in square microseconds. Doubling makes it a whole number.
 pub fn Span.doubled_area(self) -> i128 {
+  claim result == doubled_integral(@ages()) by {
+    sum_of_odd_numbers((@start - @created).micros(), @peak().micros())
+  }
+
   i128((@start - @created).micros() + @peak().micros()) * @length().micros()
 }
 
@@ -32,9 +49,25 @@ pub data Totals {
   doubled_area: i128 = 0,
 }
 
+pub spec fn Totals.describes(self, ages: [Int], limit: Duration) -> Bool {
+  @length.micros() == ages.size
+    and @doubled_area == doubled_integral(ages)
+    and @over_limit.micros() == ages.count(age => age >= limit.micros())
+    and (every age in ages { age < @peak.micros() })
+    and if ages.is_empty() { @peak == 0s } else { ages.has(@peak.micros() - 1) }
+}
+
 pub fn Totals.of(spans: [Span], limit: Duration) -> Totals {
+  // A Duration stops growing at this length, which no window exceeds.
+  proved require ages_in(spans).size <= 1 << 60
+  claim result.describes(ages_in(spans), limit)
+
   var totals = Totals {}
-  for span in spans {
+  for index, span in spans {
+    invariant totals.describes(ages_in(spans[..index]), limit)
+
+    prove ages_in(spans) == ages_in(spans[..index + 1]) + ages_in(spans[index + 1..])
+
     totals.length += span.length()
     totals.peak = max(totals.peak, span.peak())
     totals.over_limit += span.time_over(limit)
@@ -42,4 +75,14 @@ pub fn Totals.of(spans: [Span], limit: Duration) -> Totals {
   }
 
   totals
+}
+
+proof fn count_from(low: Int, high: Int, limit: Int) {
+  require low <= high
+  claim range_list(low, high).count(age => age >= limit) == max(high - max(low, limit), 0)
+}
+
+proof fn sum_of_odd_numbers(low: Int, high: Int) {
+  require low <= high
+  claim doubled_integral(range_list(low, high)) == (low + high) * (high - low)
 }

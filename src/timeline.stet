@@ -1,6 +1,6 @@
 // Works out which update was the freshest at each moment.
 import ./meaning { newest, no_update }
-import ./span { Span }
+import ./span { Span, ages_in }
 import ./window { Window }
 
 pub data Update { created: Moment, arrived: Moment } where created <= arrived
@@ -134,12 +134,38 @@ fn Timeline.receive(edit self, update: Update) {
   @steps.push(update)
 }
 
+// Returns what's left of the window once the first update has arrived.
+pub fn Timeline.known_part(self, window: Window) -> Window {
+  claim window.start <= result.start and result.end == window.end
+  claim every tick: Int {
+    result.has_tick(tick) == (window.has_tick(tick) and @at(tick) != no_update)
+  }
+
+  Window { start: @start_of(0, window), end: window.end }
+}
+
+// When a step takes over within the window. A step past the last one starts as the window ends.
+fn Timeline.start_of(self, index: Size, window: Window) -> Moment {
+  step = @steps.get(index) else return window.end
+  min(max(step.arrived, window.start), window.end)
+}
+
+// The age at the start of each tick between two moments.
+pub spec fn Timeline.ages(self, start: Moment, end: Moment) -> [Int] {
+  range_list(start.micros(), end.micros()).map(tick => tick - @at(tick))
+}
+
 // Returns the spans that cover the window, apart from any time before the first update.
 pub fn Timeline.spans(self, window: Window) -> List<Span> {
+  claim ages_in(result) == @ages(@known_part(window).start, window.end)
+
   var spans = List<Span>()
   for index, step in @steps {
-    start = max(step.arrived, window.start)
-    end = min(@steps.get(index + 1)?.arrived else window.end, window.end)
+    invariant ages_in(spans) == @ages(@start_of(0, window), @start_of(index, window))
+
+    start = @start_of(index, window)
+    end = @start_of(index + 1, window)
+
     if start < end { spans.push(Span { created: step.created, start, end }) }
   }
 

@@ -7,3 +7,5 @@ pub fn Window.has(self, moment: Moment) -> Bool { @start <= moment < @end }
 pub fn Window.length(self) -> Duration { @end - @start }
 
 pub spec fn Window.has_tick(self, tick: Int) -> Bool { @start.micros() <= tick < @end.micros() }
+
+pub spec fn Window.ticks(self) -> [Int] { range_list(@start.micros(), @end.micros()) }
