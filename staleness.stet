@@ -3,9 +3,9 @@
 
 pub module
 
-import ./src/measure { Input, measure }
+import ./src/measure { measure }
 import ./src/report
-import ./src/source { Source }
+import ./src/source { Input, Source }
 import ./src/timeline { Update }
 import ./src/window { Window }
 
@@ -35,6 +35,8 @@ InvalidQuery is Shown {
     }
   }
 }
+
+const silent_source = Source.new()
 
 // The updates of any number of sources, each known by its name.
 pub type History { sources: Map<Text, Source> }
@@ -66,6 +68,5 @@ pub fn History.measure(self, inputs: [Str], start: Moment, end: Moment, limit: D
 
 // A name that was never recorded isn't refused, since a source that's silent looks just the same.
 fn History.input(self, name: Str) -> Input {
-  source = @sources.get(name) else return Input { name, delivered: [], instant: [] }
-  Input { name, delivered: source.delivered, instant: source.instant }
+  Input { name, source: @sources.get(name) else silent_source }
 }

@@ -1,6 +1,11 @@
 // What the measures mean, one microsecond at a time. Only claims use these definitions. A tick is a
 // microsecond, counted from the epoch.
+part lemmas
+
+import ./report { Report }
+import ./source { Input }
 import ./timeline { Update }
+import ./window { Window }
 
 // Stands for "no update yet". It's earlier than any Moment.
 pub const no_update = -(1 << 60)
@@ -22,9 +27,77 @@ pub spec fn newest(updates: [Update], tick: Int) -> Int {
   if last.arrived.micros() <= tick { max(earlier, last.created.micros()) } else { earlier }
 }
 
+// When the oldest thing that a view shows at this tick was created. That's `no_update` until every
+// input has had one.
+pub spec fn shown(inputs: [Input], tick: Int) -> Int {
+  inputs.map(input => newest(input.source.delivered, tick)).min() else no_update
+}
+
+// The same, if every update had arrived as soon as it was created.
+pub spec fn shown_instantly(inputs: [Input], tick: Int) -> Int {
+  inputs.map(input => newest(input.source.instant, tick)).min() else no_update
+}
+
+pub spec fn known_ticks(inputs: [Input], window: Window) -> [Int] {
+  window.ticks().filter(tick => shown(inputs, tick) != no_update)
+}
+
+// A view's age at the start of each tick in which it has one.
+pub spec fn actual_ages(inputs: [Input], window: Window) -> [Int] {
+  known_ticks(inputs, window).map(tick => tick - shown(inputs, tick))
+}
+
+pub spec fn production_ages(inputs: [Input], window: Window) -> [Int] {
+  known_ticks(inputs, window).map(tick => tick - shown_instantly(inputs, tick))
+}
+
 // Twice the integral over some ticks, given the age at the start of each. During a tick, the age
 // grows evenly from `age` to `age + 1`.
 pub spec fn doubled_integral(ages: [Int]) -> Int { ages.sum(age => 2 * age + 1) }
+
+// Whether an average is within half a microsecond of the exact one.
+pub spec fn is_nearest_mean(average: Duration, doubled_area: Int, length: Duration) -> Bool {
+  -length.micros() < 2 * average.micros() * length.micros() - doubled_area <= length.micros()
+}
+
+// Each measure is what it would be if the age were looked up in every microsecond.
+pub spec fn has_right_ages(
+  report: Report,
+  inputs: [Input],
+  window: Window,
+  limit: Duration,
+) -> Bool {
+  ages = actual_ages(inputs, window)
+  report.known.micros() == ages.size
+    and report.over_limit.micros() == ages.count(age => age >= limit.micros())
+    and report.total.doubled_square_micros == doubled_integral(ages)
+    and report.production.doubled_square_micros == doubled_integral(production_ages(inputs, window))
+    and (report.age is none) == ages.is_empty()
+    and if report.age is some(summary) {
+      ages.has(summary.peak.micros() - 1)
+        and (every age in ages { age < summary.peak.micros() })
+        and is_nearest_mean(summary.average, report.total.doubled_square_micros, report.known)
+        and is_nearest_mean(
+          summary.average_production, report.production.doubled_square_micros, report.known,
+        )
+    }
+}
+
+// The parts make up the whole, and none of them is negative.
+pub spec fn adds_up(report: Report, window: Window) -> Bool {
+  is_split(window.length().micros(), report.known.micros(), report.unknown.micros())
+    and is_split(
+      report.total.doubled_square_micros, report.production.doubled_square_micros,
+      report.delivery.doubled_square_micros,
+    )
+    and if report.age is some(age) {
+      is_split(age.average.micros(), age.average_production.micros(), age.average_delivery.micros())
+    }
+}
+
+spec fn is_split(whole: Int, first: Int, second: Int) -> Bool {
+  first >= 0 and second >= 0 and first + second == whole
+}
 
 // An update that's no newer than one which had arrived by then makes no difference at any time.
 pub proof fn overtaken_update_changes_nothing(updates: [Update], late: Update) {

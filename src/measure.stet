@@ -1,23 +1,28 @@
 // Turns recorded updates into a report.
+import ./meaning { actual_ages, no_update, shown, shown_instantly }
 import ./report { AccumulatedAge, Age, Report, SourceReport }
-import ./span { Span, Totals }
-import ./timeline { Timeline, Update }
+import ./source { Input }
+import ./span { Span, Totals, ages_in }
+import ./timeline { Timeline }
 import ./window { Window }
-
-pub data Input { name: Str, delivered: [Update], instant: [Update] }
 
 pub fn measure(inputs: [Input], window: Window, limit: Duration) -> Report {
   require not inputs.is_empty()
+  claim meaning.has_right_ages(result, inputs, window, limit)
+  claim meaning.adds_up(result, window)
 
-  timelines = inputs.map(input => Timeline.of(input.delivered, window))
+  timelines = inputs.map(input => Timeline.of(input.source.delivered, window))
   oldest = Timeline.oldest_of(timelines)
+  known = oldest.known_part(window)
+  prove every tick in window.ticks() { oldest.at(tick) == shown(inputs, tick) }
+  proof meaning.known_ticks_are(inputs, window, known)
+  prove oldest.ages(known.start, known.end) == actual_ages(inputs, window)
   view = oldest.spans(window)
   actual = Totals.of(view, limit)
 
   // Instant delivery would also end the unknown time sooner, but that time has no age to divide.
-  known = oldest.known_part(window)
-  instant_timelines = inputs.map(input => Timeline.of(input.instant, known))
-  instant = Totals.of(Timeline.oldest_of(instant_timelines).spans(known), limit)
+  instant = Totals.of(instant_spans(inputs, known), limit)
+  proof meaning.production_is_part_of_total(inputs, window)
 
   sources = List.filled_by(inputs.size, i => source_report(inputs[i], timelines[i], view, window))
   Report {
@@ -33,9 +38,30 @@ pub fn measure(inputs: [Input], window: Window, limit: Duration) -> Report {
   }
 }
 
+fn instant_spans(inputs: [Input], known: Window) -> List<Span> {
+  require not inputs.is_empty()
+  proved require every tick in known.start.micros()..known.end.micros() {
+    shown(inputs, tick) != no_update
+  }
+
+  claim ages_in(result) == known.ticks().map(tick => tick - shown_instantly(inputs, tick))
+
+  oldest = Timeline.oldest_of(inputs.map(input => Timeline.of(input.source.instant, known)))
+  prove every tick in known.start.micros()..known.end.micros() {
+    oldest.at(tick) == shown_instantly(inputs, tick)
+  }
+
+  prove oldest.known_part(known) == known by {
+    spec first = known.start.micros()
+    meaning.instant_is_no_older(inputs, first)
+  }
+
+  oldest.spans(known)
+}
+
 fn source_report(input: Input, timeline: Timeline, view: [Span], window: Window) -> SourceReport {
   spans = timeline.spans(window)
-  received = input.delivered.count(update => window.has(update.arrived))
+  received = input.source.delivered.count(update => window.has(update.arrived))
   SourceReport {
     name: input.name,
     unknown: timeline.known_part(window).start - window.start,
@@ -51,6 +77,8 @@ fn most_to_blame(sources: [SourceReport]) -> Text? {
 }
 
 fn age(actual: Totals, instant: Totals) -> Age? {
+  proved require 0 <= instant.doubled_area <= actual.doubled_area <= actual.length.micros() << 61
+
   if actual.length == 0s { return none }
   average = mean(actual.doubled_area, actual.length)
   average_production = mean(instant.doubled_area, actual.length)
@@ -62,6 +90,10 @@ fn age(actual: Totals, instant: Totals) -> Age? {
 
 // Rounds to the nearest microsecond, and a half upward.
 fn mean(doubled_area: i128, length: Duration) -> Duration {
+  require length > 0s
+  proved require 0 <= doubled_area <= length.micros() << 61
+  claim meaning.is_nearest_mean(result, doubled_area, length)
+
   micros = i128(length.micros())
   Int((doubled_area + micros) / (2 * micros)) * 1us
 }

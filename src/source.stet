@@ -6,6 +6,12 @@ pub type Source {
   // Every update as it would have been if it had arrived the instant that it was created.
   pub readonly instant: List<Update> = [],
 }
+  claim every update in @delivered {
+    @instant.has(Update { created: update.created, arrived: update.created })
+  }
+
+// One of a view's inputs.
+pub data Input { name: Str, source: read Source }
 
 pub fn Source.new() -> Source { Source {} }
 
