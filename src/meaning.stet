@@ -1,10 +1,11 @@
 // What the measures mean, one microsecond at a time. Only claims use these definitions. A tick is a
 // microsecond, counted from the epoch.
-part lemmas
+part lemmas/meaning
 
-import ./report { Report }
+import ./report { Report, SourceReport }
 import ./source { Input }
-import ./timeline { Update }
+import ./span { Span, shows }
+import ./timeline { Timeline, Update }
 import ./window { Window }
 
 // Stands for "no update yet". It's earlier than any Moment.
@@ -97,6 +98,38 @@ pub spec fn adds_up(report: Report, window: Window) -> Bool {
 
 spec fn is_split(whole: Int, first: Int, second: Int) -> Bool {
   first >= 0 and second >= 0 and first + second == whole
+}
+
+pub spec fn is_oldest(input: Input, inputs: [Input], tick: Int) -> Bool {
+  shown(inputs, tick) != no_update and newest(input.source.delivered, tick) == shown(inputs, tick)
+}
+
+pub spec fn blamed_ticks(input: Input, inputs: [Input], window: Window) -> Int {
+  window.ticks().count(tick => is_oldest(input, inputs, tick))
+}
+
+// Each time that a source gets fresher, one update is the cause. All the others are wasted.
+pub spec fn describes_input(report: SourceReport, input: Input, window: Window) -> Bool {
+  updates = input.source.delivered
+  improvements = window.ticks().count(tick => newest(updates, tick) > newest(updates, tick - 1))
+  report.name == input.name
+    and report.unknown.micros() == window.ticks().count(tick => newest(updates, tick) == no_update)
+    and report.received == updates.count(update => window.has_tick(update.arrived.micros()))
+    and report.wasted == report.received - improvements
+}
+
+pub spec fn has_right_sources(report: Report, inputs: [Input], window: Window) -> Bool {
+  report.sources.size == inputs.size and every i, source in report.sources {
+    describes_input(source, inputs[i], window)
+      and source.blamed.micros() == blamed_ticks(inputs[i], inputs, window)
+  }
+}
+
+pub spec fn is_most_blamed(name: Text?, sources: [SourceReport]) -> Bool {
+  if sources.all(source => source.blamed <= 0s) { return name is none }
+  any worst in sources {
+    name == worst.name and sources.all(other => other.blamed <= worst.blamed)
+  }
 }
 
 // An update that's no newer than one which had arrived by then makes no difference at any time.

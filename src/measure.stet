@@ -2,7 +2,7 @@
 import ./meaning { actual_ages, no_update, shown, shown_instantly }
 import ./report { AccumulatedAge, Age, Report, SourceReport }
 import ./source { Input }
-import ./span { Span, Totals, ages_in }
+import ./span { Span, Totals, ages_in, are_in_order }
 import ./timeline { Timeline }
 import ./window { Window }
 
@@ -10,6 +10,8 @@ pub fn measure(inputs: [Input], window: Window, limit: Duration) -> Report {
   require not inputs.is_empty()
   claim meaning.has_right_ages(result, inputs, window, limit)
   claim meaning.adds_up(result, window)
+  claim meaning.has_right_sources(result, inputs, window)
+  claim meaning.is_most_blamed(result.most_to_blame, result.sources)
 
   timelines = inputs.map(input => Timeline.of(input.source.delivered, window))
   oldest = Timeline.oldest_of(timelines)
@@ -25,6 +27,12 @@ pub fn measure(inputs: [Input], window: Window, limit: Duration) -> Report {
   proof meaning.production_is_part_of_total(inputs, window)
 
   sources = List.filled_by(inputs.size, i => source_report(inputs[i], timelines[i], view, window))
+  prove every i, source in sources {
+    source.blamed.micros() == meaning.blamed_ticks(inputs[i], inputs, window)
+  } by {
+    meaning.shared_ticks_are_blamed(inputs[i], inputs, timelines[i], oldest, view, window)
+  }
+
   Report {
     unknown: window.length() - actual.length,
     known: actual.length,
@@ -60,18 +68,30 @@ fn instant_spans(inputs: [Input], known: Window) -> List<Span> {
 }
 
 fn source_report(input: Input, timeline: Timeline, view: [Span], window: Window) -> SourceReport {
-  spans = timeline.spans(window)
+  proved require every tick: Int {
+    if window.has_tick(tick) or window.has_tick(tick + 1) {
+      timeline.at(tick) == meaning.newest(input.source.delivered, tick)
+    }
+  }
+
+  proved require are_in_order(view)
+  claim meaning.describes_input(result, input, window)
+  claim result.blamed.micros() == timeline.shared_ticks(view, window.start, window.end)
+
+  proof meaning.unknown_ticks_are(input.source.delivered, window, timeline.known_part(window).start)
   received = input.source.delivered.count(update => window.has(update.arrived))
   SourceReport {
     name: input.name,
     unknown: timeline.known_part(window).start - window.start,
-    blamed: spans.sum(span => span.time_shared_with(view).micros()) * 1us,
+    blamed: timeline.time_shared_with(view, window),
     received,
-    wasted: received - timeline.steps.count(step => window.has(step.arrived)),
+    wasted: received - timeline.improvements(window),
   }
 }
 
 fn most_to_blame(sources: [SourceReport]) -> Text? {
+  claim meaning.is_most_blamed(result, sources)
+
   worst = try sources.max_by(source => source.blamed)
   if worst.blamed > 0s { worst.name } else { none }
 }

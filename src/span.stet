@@ -1,6 +1,8 @@
 // The arithmetic of age. Age is a sawtooth, which grows with the clock and drops when a newer
 // update arrives, and a span is one of its teeth.
 
+part lemmas/span
+
 import ./meaning { doubled_integral }
 
 // A stretch of time in which the freshest update is the one that was created at `created`.
@@ -12,6 +14,19 @@ pub spec fn Span.ages(self) -> [Int] {
 }
 
 pub spec fn ages_in(spans: [Span]) -> [Int] { spans.flat_map(span => span.ages()) }
+
+pub spec fn Span.has_tick(self, tick: Int) -> Bool { @start.micros() <= tick < @end.micros() }
+
+pub spec fn are_in_order(spans: [Span]) -> Bool {
+  every j in 0..spans.size {
+    every i in 0..j { spans[i].created < spans[j].created }
+  }
+}
+
+// Whether the freshest update at this tick is one that was created at that moment.
+pub spec fn shows(spans: [Span], tick: Int, created: Int) -> Bool {
+  any span in spans { span.has_tick(tick) and span.created.micros() == created }
+}
 
 pub fn Span.length(self) -> Duration { @end - @start }
 
@@ -34,10 +49,15 @@ pub fn Span.doubled_area(self) -> i128 {
   i128((@start - @created).micros() + @peak().micros()) * @length().micros()
 }
 
-// How much of this span a view spent at the same age. The view's spans have to be in order.
+// How much of this span a view spent at the same age.
 pub fn Span.time_shared_with(self, view: [Span]) -> Duration {
+  proved require are_in_order(view)
+  claim result.micros() == range_list(@start.micros(), @end.micros())
+    .count(tick => shows(view, tick, @created.micros()))
+
   other = view.get(view.partition_point(span => span.created < @created)) else return 0s
   if other.created != @created { return 0s }
+  proof count_overlap(@start.micros(), @end.micros(), other)
   max(min(@end, other.end) - max(@start, other.start), 0s)
 }
 
@@ -75,14 +95,4 @@ pub fn Totals.of(spans: [Span], limit: Duration) -> Totals {
   }
 
   totals
-}
-
-proof fn count_from(low: Int, high: Int, limit: Int) {
-  require low <= high
-  claim range_list(low, high).count(age => age >= limit) == max(high - max(low, limit), 0)
-}
-
-proof fn sum_of_odd_numbers(low: Int, high: Int) {
-  require low <= high
-  claim doubled_integral(range_list(low, high)) == (low + high) * (high - low)
 }

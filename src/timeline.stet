@@ -1,6 +1,8 @@
 // Works out which update was the freshest at each moment.
+part lemmas/timeline
+
 import ./meaning { newest, no_update }
-import ./span { Span, ages_in }
+import ./span { Span, ages_in, are_in_order, shows }
 import ./window { Window }
 
 pub data Update { created: Moment, arrived: Moment } where created <= arrived
@@ -15,10 +17,12 @@ pub type Timeline { pub readonly steps: List<Update> = [] }
 
 pub spec fn Timeline.at(self, tick: Int) -> Int { newest(@steps, tick) }
 
-// Returns a timeline that's right throughout the window, from updates in any order.
+// Returns a timeline that's right in the window and just before it, from updates in any order.
 pub fn Timeline.of(updates: [Update], window: Window) -> Timeline {
   claim every tick: Int {
-    if window.has_tick(tick) { result.at(tick) == newest(updates, tick) }
+    if window.has_tick(tick) or window.has_tick(tick + 1) {
+      result.at(tick) == newest(updates, tick)
+    }
   }
 
   relevant = relevant_updates(updates, window)
@@ -40,7 +44,9 @@ fn relevant_updates(updates: [Update], window: Window) -> List<Update> {
   }
 
   claim every tick: Int {
-    if window.has_tick(tick) { newest(result, tick) == newest(updates, tick) }
+    if window.has_tick(tick) or window.has_tick(tick + 1) {
+      newest(result, tick) == newest(updates, tick)
+    }
   }
 
   var relevant = List<Update>()
@@ -155,13 +161,26 @@ pub spec fn Timeline.ages(self, start: Moment, end: Moment) -> [Int] {
   range_list(start.micros(), end.micros()).map(tick => tick - @at(tick))
 }
 
+// Whether the spans show what this timeline does between two moments, and nothing outside them.
+pub spec fn Timeline.matches(self, spans: [Span], start: Moment, end: Moment) -> Bool {
+  every tick: Int {
+    every created: Int {
+      shows(spans, tick, created)
+        == (start.micros() <= tick < end.micros() and @at(tick) == created and created != no_update)
+    }
+  }
+}
+
 // Returns the spans that cover the window, apart from any time before the first update.
 pub fn Timeline.spans(self, window: Window) -> List<Span> {
   claim ages_in(result) == @ages(@known_part(window).start, window.end)
+  claim are_in_order(result) and @matches(result, window.start, window.end)
 
   var spans = List<Span>()
   for index, step in @steps {
     invariant ages_in(spans) == @ages(@start_of(0, window), @start_of(index, window))
+    invariant are_in_order(spans) and @matches(spans, window.start, @start_of(index, window))
+    invariant every span in spans { index > 0 and span.created <= @steps[index - 1].created }
 
     start = @start_of(index, window)
     end = @start_of(index + 1, window)
@@ -170,4 +189,42 @@ pub fn Timeline.spans(self, window: Window) -> List<Span> {
   }
 
   spans
+}
+
+// The time in the window for which a view was exactly as old as this timeline.
+pub fn Timeline.time_shared_with(self, view: [Span], window: Window) -> Duration {
+  proved require are_in_order(view)
+  claim result.micros() == @shared_ticks(view, window.start, window.end)
+
+  var total = 0s
+  for index, step in @steps {
+    invariant total.micros() == @shared_ticks(view, window.start, @start_of(index, window))
+
+    start = @start_of(index, window)
+    end = @start_of(index + 1, window)
+    prove every tick in start.micros()..end.micros() { @at(tick) == step.created.micros() }
+    prove @shared_ticks(view, window.start, end) == total.micros() + @shared_ticks(view, start, end)
+    if start < end {
+      total += Span { created: step.created, start, end }.time_shared_with(view)
+    }
+  }
+
+  total
+}
+
+pub spec fn Timeline.shared_ticks(self, view: [Span], start: Moment, end: Moment) -> Int {
+  range_list(start.micros(), end.micros()).count(tick => shows(view, tick, @at(tick)))
+}
+
+// How many times it gets fresher in the window.
+pub fn Timeline.improvements(self, window: Window) -> Int {
+  claim result == @rising_ticks(window.start.micros(), window.end.micros()) by {
+    steps_are_rises(self, window.start.micros(), window.end.micros())
+  }
+
+  @steps.count(step => window.has(step.arrived))
+}
+
+pub spec fn Timeline.rising_ticks(self, start: Int, end: Int) -> Int {
+  range_list(start, end).count(tick => @at(tick) > @at(tick - 1))
 }

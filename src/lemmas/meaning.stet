@@ -35,3 +35,33 @@ pub proof fn known_ticks_are(inputs: [Input], window: Window, known: Window) {
 
   range_list_join(window.start.micros(), known.start.micros(), window.end.micros())
 }
+
+pub proof fn unknown_ticks_are(updates: [Update], window: Window, first_known: Moment) {
+  require window.start <= first_known <= window.end
+  require every tick in window.ticks() {
+    (newest(updates, tick) == no_update) == (tick < first_known.micros())
+  }
+
+  claim window.ticks().count(tick => newest(updates, tick) == no_update)
+    == (first_known - window.start).micros()
+
+  count_below(window.start.micros(), window.end.micros(), first_known.micros())
+}
+
+proof fn count_below(low: Int, high: Int, bound: Int) {
+  claim range_list(low, high).count(tick => tick < bound) == max(min(high, bound) - low, 0)
+}
+
+pub proof fn shared_ticks_are_blamed(
+  input: Input,
+  inputs: [Input],
+  own: Timeline,
+  oldest: Timeline,
+  view: [Span],
+  window: Window,
+) {
+  require every tick in window.ticks() { own.at(tick) == newest(input.source.delivered, tick) }
+  require every tick in window.ticks() { oldest.at(tick) == shown(inputs, tick) }
+  require oldest.matches(view, window.start, window.end)
+  claim own.shared_ticks(view, window.start, window.end) == blamed_ticks(input, inputs, window)
+}
