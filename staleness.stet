@@ -3,6 +3,9 @@
 
 pub module
 
+must only panic explicitly
+
+import ./src/meaning
 import ./src/measure { measure }
 import ./src/report
 import ./src/source { Input, Source }
@@ -41,11 +44,28 @@ const silent_source = Source.new()
 // The updates of any number of sources, each known by its name.
 pub type History { sources: Map<Text, Source> }
 
-pub fn History.new() -> History { History { sources: Map() } }
+pub fn History.new() -> History {
+  claim result.sources.is_empty()
+
+  History { sources: Map() }
+}
 
 // Records one update. Updates may be recorded in any order, and a new name starts a new source.
 pub fn History.record(edit self, source: Str, created: Moment, arrived: Moment)
     fails ArrivedBeforeCreated {
+  spec before = (old self).source(source)
+  claim fails == (arrived < created)
+  claim if fails { identical(self, old self) }
+  claim if succeeds {
+    @source(source).delivered == before.delivered + [Update { created, arrived }]
+  }
+
+  claim if succeeds {
+    @source(source).instant == before.instant + [Update { created, arrived: created }]
+  }
+
+  claim @differs_only_in(source, old self)
+
   if arrived < created { fail ArrivedBeforeCreated { source, created, arrived } }
   @sources.get_or_insert(source, Source.new()).record(Update { created, arrived })
 }
@@ -53,6 +73,11 @@ pub fn History.record(edit self, source: Str, created: Moment, arrived: Moment)
 // Records an update that was lost or is still on its way. Otherwise the gap that it leaves would
 // look like slow production. If it does arrive, call `record` as usual.
 pub fn History.record_undelivered(edit self, source: Str, created: Moment) {
+  spec before = (old self).source(source)
+  claim @source(source).delivered == before.delivered
+  claim @source(source).instant == before.instant + [Update { created, arrived: created }]
+  claim @differs_only_in(source, old self)
+
   @sources.get_or_insert(source, Source.new()).record_creation(created)
 }
 
@@ -60,13 +85,41 @@ pub fn History.record_undelivered(edit self, source: Str, created: Moment) {
 // including `end`. To measure a source by itself, make it the only input.
 pub fn History.measure(self, inputs: [Str], start: Moment, end: Moment, limit: Duration) -> Report
     fails InvalidQuery {
+  claim fails == (inputs.is_empty() or end < start or limit < 0s)
+  claim if succeeds {
+    meaning.has_right_ages(result, @inputs(inputs), Window { start, end }, limit)
+  }
+
+  claim if succeeds { meaning.adds_up(result, Window { start, end }) }
+  claim if succeeds {
+    meaning.has_right_sources(result, @inputs(inputs), Window { start, end })
+  }
+
+  claim if succeeds { meaning.is_most_blamed(result.most_to_blame, result.sources) }
+
   if inputs.is_empty() { fail :no_inputs }
   if end < start { fail :ends_before_start }
   if limit < 0s { fail :negative_limit }
-  measure(Set.of(inputs).keys().map(name => @input(name)), Window { start, end }, limit)
+  measure(@inputs(inputs), Window { start, end }, limit)
+}
+
+fn History.inputs(self, names: [Str]) -> List<Input> {
+  claim every name in names {
+    any input in result { input.name == name }
+  }
+
+  claim every input in result {
+    names.has(input.name) and identical(input.source, @source(input.name))
+  }
+
+  Set.of(names).keys().map(name => Input { name, source: @source(name) })
 }
 
 // A name that was never recorded isn't refused, since a source that's silent looks just the same.
-fn History.input(self, name: Str) -> Input {
-  Input { name, source: @sources.get(name) else silent_source }
+fn History.source(self, name: Str) -> read Source { @sources.get(name) else silent_source }
+
+spec fn History.differs_only_in(self, source: Str, before: History) -> Bool {
+  every name: Text {
+    name == source or identical(@sources.get(name), before.sources.get(name))
+  }
 }

@@ -42,6 +42,8 @@ pub fn Span.time_over(self, limit: Duration) -> Duration {
 
 // Twice the integral of the age, in square microseconds. Doubling makes it a whole number.
 pub fn Span.doubled_area(self) -> i128 {
+  // No age is more than 2^60 microseconds, which is why a window's total fits in an i128.
+  claim 0 <= result <= @length().micros() << 61
   claim result == doubled_integral(@ages()) by {
     sum_of_odd_numbers((@start - @created).micros(), @peak().micros())
   }
@@ -85,6 +87,7 @@ pub fn Totals.of(spans: [Span], limit: Duration) -> Totals {
   var totals = Totals {}
   for index, span in spans {
     invariant totals.describes(ages_in(spans[..index]), limit)
+    invariant 0 <= totals.doubled_area <= totals.length.micros() << 61
 
     prove ages_in(spans) == ages_in(spans[..index + 1]) + ages_in(spans[index + 1..])
 
