@@ -2,3 +2,103 @@
 
 `staleness` is a Stet package that measures how old the newest available information was at every
 moment, and divides that age between slow production and slow delivery.
+
+Updates can each arrive quickly while the screen still shows old news, because they're sent too
+rarely. Tell the package when each update was created and when it arrived, and it tells you which of
+the two to fix, and for which source.
+
+## Getting started
+
+In your own project, with this folder's path in place of `DIR`:
+
+    stet add DIR local/staleness
+
+```stet
+import local/staleness { History }
+
+fn main() {
+  start = Moment.from_seconds(1_800_000_000)
+
+  var history = History.new()
+  history.record("stock", created: start, arrived: start + 1s)
+  history.record("prices", created: start + 2s, arrived: start + 4s)
+  history.record("prices", created: start + 35s, arrived: start + 37s)
+  history.record("stock", created: start + 30s, arrived: start + 44s)
+
+  report = history.measure(["prices", "stock"], start, end: start + 60s, limit: 25s)
+  Console.print("unknown for {report.unknown}, too old for {report.over_limit}")
+  if report.age is some(age) {
+    Console.print("average {age.average}, peak {age.peak}")
+    Console.print("production {age.average_production}, delivery {age.average_delivery}")
+  }
+
+  if report.most_to_blame is some(name) { Console.print("most to blame: {name}") }
+}
+```
+
+```text
+unknown for 4s, too old for 24s
+average 23.428571s, peak 44s
+production 18.428571s, delivery 5s
+most to blame: stock
+```
+
+[demo/main.stet](demo/main.stet) measures an hour of a dashboard, with an outage and with updates
+that overtake each other. Build and run it with `stet run demo/main.stet`.
+
+## The calls
+
+| Call | What it does |
+|-|-|
+| `History.new()` | Starts an empty history. |
+| `record(source, created, arrived)` | Adds an update, in any order. It fails with `ArrivedBeforeCreated` if `arrived` is before `created`, so correct any known clock skew first. |
+| `record_undelivered(source, created)` | Adds an update that was lost or is still on its way. If you leave these out, their gaps look like slow production. If it arrives later, `record` it too. |
+| `measure(inputs, start, end, limit)` | Reports on a view of the named sources, from `start` up to but not including `end`. It fails with `InvalidQuery` if there are no inputs, `end` is before `start`, or the limit is negative. |
+
+A view is only as fresh as its oldest input. To measure one source, name only that one, and for a
+view made of other views, name all of their sources. A name that was never recorded is a source that
+hasn't sent anything yet.
+
+## The report
+
+| Field | Meaning |
+|-|-|
+| `unknown`, `known` | The time before every input's first update had arrived, and the rest. Ages and blame cover only the known time. |
+| `age` | The `average`, its two shares `average_production` and `average_delivery`, and the `peak`. It's none if no time is known. |
+| `over_limit` | The time for which the age was greater than the limit. |
+| `total` | The age integrated over time. Read it exactly as `doubled_square_micros`, or as a float with `square_seconds()`. |
+| `production` | The share of `total` that would remain if every update arrived the instant it was created. Only sending more often reduces it. |
+| `delivery` | The rest of `total`, which is there because newer information existed and hadn't arrived. |
+| `most_to_blame` | The input that was the oldest for the longest time, or of several, the first that you named. It's none if no time is known. |
+| `sources` | For each input: its `name`, its own `unknown` time, the time that it's `blamed` for, and how many updates were `received` in the window and `wasted`. |
+
+An update is wasted if it doesn't make its source fresher: it's no newer than one already received,
+or it arrives together with a newer one. Its creation still counts as production. Inputs that are
+equally old are each blamed in full, so blame can add up to more than the known time.
+
+A history keeps every update, at 32 bytes each. `measure` scans all of its inputs' updates, and sorts
+those in the window. A window of a million updates from a thousand sources takes about a quarter of a
+second.
+
+## What's proved, and what's tested
+
+[src/meaning.stet](src/meaning.stet) defines each measure one microsecond at a time. For every
+history, view and window, it's proved that:
+
+- The accumulated age, the peak and the time over the limit are exactly those of the oldest input's
+  newest arrived update, and the average is right to the nearest microsecond.
+- Production is the age that instant delivery would leave. Production and delivery are never
+  negative, and add up exactly, both as totals and as averages.
+- The unknown time is exactly the time before the first update, for the view and for each source.
+- An update older than one already received changes no age, and the wasted count is the updates
+  received less the number of times that the source got fresher.
+- Each input is blamed for exactly the time in which it was the oldest, and none is blamed for
+  longer than the one that's named.
+- The order of a source's updates doesn't change which is the newest at any moment.
+- Recording adds just that update, to just that source. A call is refused exactly when the table
+  above says so, and then changes nothing. No arithmetic overflows.
+
+Only tested: the order of `sources`, that a repeated name is listed once, which input is named when
+blame is tied, `square_seconds()`, the message of `ArrivedBeforeCreated`, and speed. The tests also
+compare whole reports with an independent slow model, and run a million updates from up to a million
+sources.

@@ -175,3 +175,14 @@ test "inputs that are equally old are both blamed, and the first to be named is 
 test "nobody is blamed for unknown time" {
   expect history_of([("a", 0, 0)]).measure(["a", "b"], at(0), at(10), 5s).most_to_blame is none
 }
+
+test "the README's example" {
+  // With instant delivery, it would be 2s fresher from 30s to 35s, and then 30s fresher until 44s.
+  history = history_of([("stock", 0, 1), ("prices", 2, 4), ("prices", 35, 37), ("stock", 30, 44)])
+  report = history.measure(["prices", "stock"], at(0), at(60), 25s)
+  expect report.unknown == 4s and report.over_limit == 24s and report.most_to_blame == "stock"
+  expect report.delivery.square_seconds() == 280.0
+  age = try report.age
+  expect age.average == 23.428571s and age.peak == 44s
+  expect age.average_production == 18.428571s and age.average_delivery == 5s
+}
