@@ -25,6 +25,8 @@
   takes what's left, so that the two shares add up to the rounded average too.
 - Source names are compared byte for byte, and any text is a name.
 - An empty window is allowed, and has no age.
+- A query with several faults is refused for the first of these: no inputs, an end before its
+  start, a negative limit.
 - An input that's named twice counts once.
 - Waste is judged for the source alone. An update that freshens its source isn't wasted just because
   another input holds the view back.

@@ -96,9 +96,10 @@ history, view and window, it's proved that:
   longer than the one that's named.
 - The order of a source's updates doesn't change which is the newest at any moment.
 - Recording adds just that update, to just that source. A call is refused exactly when the table
-  above says so, and then changes nothing. No arithmetic overflows.
+  above says so, and then changes nothing. `InvalidQuery` names the first fault in the table's order,
+  and `ArrivedBeforeCreated` holds the update that was refused. No arithmetic overflows.
 
 Only tested: the order of `sources`, that a repeated name is listed once, which input is named when
-blame is tied, `square_seconds()`, the message of `ArrivedBeforeCreated`, and speed. The tests also
+blame is tied, `square_seconds()`, the messages of both failures, and speed. The tests also
 compare whole reports with an independent slow model, and run a million updates from up to a million
 sources.

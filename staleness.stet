@@ -55,6 +55,10 @@ pub fn History.record(edit self, source: Str, created: Moment, arrived: Moment)
     fails ArrivedBeforeCreated {
   spec before = (old self).source(source)
   claim fails == (arrived < created)
+  claim if fails ArrivedBeforeCreated(refusal) {
+    refusal == ArrivedBeforeCreated { source, created, arrived }
+  }
+
   claim if fails { identical(self, old self) }
   claim if succeeds {
     @source(source).delivered == before.delivered + [Update { created, arrived }]
@@ -86,6 +90,12 @@ pub fn History.record_undelivered(edit self, source: Str, created: Moment) {
 pub fn History.measure(self, inputs: [Str], start: Moment, end: Moment, limit: Duration) -> Report
     fails InvalidQuery {
   claim fails == (inputs.is_empty() or end < start or limit < 0s)
+
+  // A query with several faults is refused for the first of them.
+  claim (fails :no_inputs) == inputs.is_empty()
+  claim (fails :ends_before_start) == (not inputs.is_empty() and end < start)
+  claim (fails :negative_limit) == (not inputs.is_empty() and start <= end and limit < 0s)
+
   claim if succeeds {
     meaning.has_right_ages(result, @inputs(inputs), Window { start, end }, limit)
   }

@@ -1,5 +1,5 @@
 // Cases that were worked out by hand.
-import staleness { ArrivedBeforeCreated, History, Report }
+import staleness { ArrivedBeforeCreated, History, InvalidQuery, Report }
 
 fn at(seconds: Int) -> Moment { Moment.from_seconds(seconds) }
 
@@ -74,6 +74,19 @@ test "a query that makes no sense is refused" {
   expect history.measure([], at(0), at(1), 5s) fails :no_inputs
   expect history.measure(["feed"], at(1), at(0), 5s) fails :ends_before_start
   expect history.measure(["feed"], at(0), at(1), -1us) fails :negative_limit
+}
+
+test "a query with several faults is refused for the first of them" {
+  history = History.new()
+  expect history.measure([], at(1), at(0), each(5s, -1us)) fails :no_inputs
+  expect history.measure([], at(0), at(1), -1us) fails :no_inputs
+  expect history.measure(["feed"], at(1), at(0), -1us) fails :ends_before_start
+}
+
+test "a refused query says what's wrong with it" {
+  expect "{InvalidQuery.no_inputs}" == "a view needs at least one input"
+  expect "{InvalidQuery.ends_before_start}" == "the window ends before it starts"
+  expect "{InvalidQuery.negative_limit}" == "the age limit is negative"
 }
 
 test "updates that are quick but rare are stale because of production" {
