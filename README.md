@@ -93,13 +93,13 @@ history, view and window, it's proved that:
 - An update older than one already received changes no age, and the wasted count is the updates
   received less the number of times that the source got fresher.
 - Each input is blamed for exactly the time in which it was the oldest, and none is blamed for
-  longer than the one that's named.
+  longer than the one that's named. On a tie, that's the first of them that you named.
+- `sources` lists just the inputs that you named, once each, in the order that you first named them.
 - The order of a source's updates doesn't change which is the newest at any moment.
 - Recording adds just that update, to just that source. A call is refused exactly when the table
   above says so, and then changes nothing. `InvalidQuery` names the first fault in the table's order,
   and `ArrivedBeforeCreated` holds the update that was refused. No arithmetic overflows.
 
-Only tested: the order of `sources`, that a repeated name is listed once, which input is named when
-blame is tied, `square_seconds()`, the messages of both failures, and speed. The tests also
+Only tested: `square_seconds()`, the messages of both failures, and speed. The tests also
 compare whole reports with an independent slow model, and run a million updates from up to a million
 sources.

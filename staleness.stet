@@ -105,6 +105,10 @@ pub fn History.measure(self, inputs: [Str], start: Moment, end: Moment, limit: D
     meaning.has_right_sources(result, @inputs(inputs), Window { start, end })
   }
 
+  claim if succeeds {
+    meaning.lists_in_order(result.sources.map(source => source.name), inputs)
+  }
+
   claim if succeeds { meaning.is_most_blamed(result.most_to_blame, result.sources) }
 
   if inputs.is_empty() { fail :no_inputs }
@@ -114,13 +118,8 @@ pub fn History.measure(self, inputs: [Str], start: Moment, end: Moment, limit: D
 }
 
 fn History.inputs(self, names: [Str]) -> List<Input> {
-  claim every name in names {
-    any input in result { input.name == name }
-  }
-
-  claim every input in result {
-    names.has(input.name) and identical(input.source, @source(input.name))
-  }
+  claim meaning.lists_in_order(result.map(input => input.name), names)
+  claim every input in result { identical(input.source, @source(input.name)) }
 
   Set.of(names).keys().map(name => Input { name, source: @source(name) })
 }

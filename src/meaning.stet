@@ -125,11 +125,28 @@ pub spec fn has_right_sources(report: Report, inputs: [Input], window: Window) -
   }
 }
 
+// No input is blamed for longer than the one that's named, and none before it for as long.
 pub spec fn is_most_blamed(name: Text?, sources: [SourceReport]) -> Bool {
   if sources.all(source => source.blamed <= 0s) { return name is none }
-  any worst in sources {
-    name == worst.name and sources.all(other => other.blamed <= worst.blamed)
+  any i, worst in sources {
+    name == worst.name
+      and sources.all(other => other.blamed <= worst.blamed)
+      and every earlier in 0..i { sources[earlier].blamed < worst.blamed }
   }
+}
+
+// Where a name first comes in a query.
+pub spec fn first_mention(names: [Str], name: Str) -> Int { names.find(name) else names.size }
+
+// Whether a list has just these names, once each, in the order in which they're first mentioned.
+pub spec fn lists_in_order(listed: [Str], names: [Str]) -> Bool {
+  (every name in names { listed.has(name) })
+    and (every name in listed { names.has(name) })
+    and every j in 0..listed.size {
+      every i in 0..j {
+        first_mention(names, listed[i]) < first_mention(names, listed[j])
+      }
+    }
 }
 
 // An update that's no newer than one which had arrived by then makes no difference at any time.

@@ -185,6 +185,14 @@ test "inputs that are equally old are both blamed, and the first to be named is 
   expect report.most_to_blame == "b"
 }
 
+test "a tie goes to the first of the tied inputs to be named, however often each is named" {
+  history = history_of([("a", 0, 0), ("b", 0, 0), ("c", 0, 0), ("fresh", 1, 1)])
+  report = history.measure(["fresh", "b", "c", "a", "a", "b"], at(1), at(10), 5s)
+  expect report.sources.map(source => source.name) == ["fresh", "b", "c", "a"]
+  expect report.sources.map(source => source.blamed) == [0s, 9s, 9s, 9s]
+  expect report.most_to_blame == "b"
+}
+
 test "nobody is blamed for unknown time" {
   expect history_of([("a", 0, 0)]).measure(["a", "b"], at(0), at(10), 5s).most_to_blame is none
 }
