@@ -95,10 +95,14 @@ history, view and window, it's proved that:
 - Each input is blamed for exactly the time in which it was the oldest, and none is blamed for
   longer than the one that's named. On a tie, that's the first of them that you named.
 - `sources` lists just the inputs that you named, once each, in the order that you first named them.
-- The order of a source's updates doesn't change which is the newest at any moment.
 - Recording adds just that update, to just that source. A call is refused exactly when the table
   above says so, and then changes nothing. `InvalidQuery` names the first fault in the table's order,
   and `ArrivedBeforeCreated` holds the update that was refused. No arithmetic overflows.
+
+[proved.stet](proved.stet) has the laws that compare reports. They're proved of the real calls:
+
+- The same `record` and `record_undelivered` calls, in any order, give the same report in every
+  field.
 
 Only tested: `square_seconds()`, the messages of both failures, and speed. The tests also
 compare whole reports with an independent slow model, and run a million updates from up to a million

@@ -117,7 +117,7 @@ pub fn History.measure(self, inputs: [Str], start: Moment, end: Moment, limit: D
   measure(@inputs(inputs), Window { start, end }, limit)
 }
 
-fn History.inputs(self, names: [Str]) -> List<Input> {
+internal fn History.inputs(self, names: [Str]) -> List<Input> {
   claim meaning.lists_in_order(result.map(input => input.name), names)
   claim every input in result { identical(input.source, @source(input.name)) }
 
@@ -125,7 +125,7 @@ fn History.inputs(self, names: [Str]) -> List<Input> {
 }
 
 // A name that was never recorded isn't refused, since a source that's silent looks just the same.
-fn History.source(self, name: Str) -> read Source { @sources.get(name) else silent_source }
+internal fn History.source(self, name: Str) -> read Source { @sources.get(name) else silent_source }
 
 spec fn History.differs_only_in(self, source: Str, before: History) -> Bool {
   every name: Text {

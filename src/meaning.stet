@@ -135,6 +135,14 @@ pub spec fn is_most_blamed(name: Text?, sources: [SourceReport]) -> Bool {
   }
 }
 
+// All that's claimed of a report's values, under one name for the laws that compare two reports.
+pub spec fn is_right(report: Report, inputs: [Input], window: Window, limit: Duration) -> Bool {
+  has_right_ages(report, inputs, window, limit)
+    and adds_up(report, window)
+    and has_right_sources(report, inputs, window)
+    and is_most_blamed(report.most_to_blame, report.sources)
+}
+
 // Where a name first comes in a query.
 pub spec fn first_mention(names: [Str], name: Str) -> Int { names.find(name) else names.size }
 

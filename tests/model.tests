@@ -136,23 +136,38 @@ test "the order of recording makes no difference" (events: List<Event>, query: Q
   expect measured(shuffled, query) == measured(events, query)
 }
 
-// Generated lists are mostly short, and leave most of a window unknown.
 test "busy histories agree with the model" {
   var rng = random.new(1)
   for _ in 0..1000 {
-    events = List.filled_by(rng.below(80), _ => {
-      delay: Ticks? = if rng.below(5) == 0 { none } else { rng.below(13) }
-      Event { source: any_name(edit rng), created: rng.below(31) - 10, delay }
-    })
-
-    query = Query {
-      inputs: List.filled_by(1 + rng.below(6), _ => any_name(edit rng)),
-      start: rng.below(31) - 10,
-      length: rng.below(13),
-      limit: rng.below(13),
-    }
-
+    events = busy_events(edit rng)
+    query = any_query(edit rng)
     expect measured(events, query) == modeled(events, query)
+  }
+}
+
+test "the order of recording makes no difference to a busy history" (seed: u64) {
+  var rng = random.new(seed)
+  var events = busy_events(edit rng)
+  query = any_query(edit rng)
+  report = measured(events, query)
+  rng.shuffle(edit events)
+  expect measured(events, query) == report
+}
+
+// Generated lists are mostly short, and leave most of a window unknown.
+fn busy_events(edit rng: random.Rng) -> List<Event> {
+  List.filled_by(rng.below(80), _ => {
+    delay: Ticks? = if rng.below(5) == 0 { none } else { rng.below(13) }
+    Event { source: any_name(edit rng), created: rng.below(31) - 10, delay }
+  })
+}
+
+fn any_query(edit rng: random.Rng) -> Query {
+  Query {
+    inputs: List.filled_by(1 + rng.below(6), _ => any_name(edit rng)),
+    start: rng.below(31) - 10,
+    length: rng.below(13),
+    limit: rng.below(13),
   }
 }
 

@@ -1,0 +1,104 @@
+// A report doesn't depend on the order of its inputs' updates.
+part of comparison
+
+pub proof fn same_report(
+  first: Report,
+  second: Report,
+  a: [Input],
+  b: [Input],
+  window: Window,
+  limit: Duration,
+) {
+  require is_right(first, a, window, limit), is_right(second, b, window, limit)
+  require a.size == b.size
+  require every i in 0..a.size {
+    a[i].name == b[i].name and is_reordering(a[i].source, b[i].source)
+  }
+
+  claim first == second
+
+  prove every i in 0..a.size {
+    have_same_newest(a[i].source.delivered, b[i].source.delivered)
+      and have_same_newest(a[i].source.instant, b[i].source.instant)
+  } by {
+    same_newest(a[i].source.delivered, b[i].source.delivered)
+    same_newest(a[i].source.instant, b[i].source.instant)
+  }
+
+  same_freshness(first, second, a, b, window, limit)
+  same_production(a, b, window)
+  if first.age is some(age) and second.age is some(other) {
+    area = first.production.doubled_square_micros
+    only_one_nearest_mean(age.average_production, other.average_production, area, first.known)
+  }
+
+  prove every i in 0..a.size { first.sources[i] == second.sources[i] } by {
+    same_received(first.sources[i], second.sources[i], a[i], b[i], window)
+    same_improvements(first.sources[i], second.sources[i], a[i], b[i], window)
+  }
+}
+
+pub spec fn is_reordering(a: Source, b: Source) -> Bool {
+  is_permutation(a.delivered, b.delivered) and is_permutation(a.instant, b.instant)
+}
+
+proof fn same_newest(a: [Update], b: [Update]) {
+  require is_permutation(a, b)
+  claim every tick: Int { newest(a, tick) == newest(b, tick) } by {
+    meaning.order_changes_nothing(a, b, tick)
+  }
+}
+
+proof fn same_production(a: [Input], b: [Input], window: Window) {
+  require show_the_same(a, b)
+  require every i in 0..a.size { have_same_newest(a[i].source.instant, b[i].source.instant) }
+  claim production_ages(a, window) == production_ages(b, window)
+
+  same_ages(a, b, window)
+  prove every tick in window.ticks() { shown_instantly(a, tick) == shown_instantly(b, tick) } by {
+    prove a.map(input => newest(input.source.instant, tick))
+      == b.map(input => newest(input.source.instant, tick))
+  }
+}
+
+proof fn same_received(
+  first: SourceReport,
+  second: SourceReport,
+  a: Input,
+  b: Input,
+  window: Window,
+) {
+  require describes_input(first, a, window), describes_input(second, b, window)
+  require is_permutation(a.source.delivered, b.source.delivered)
+  claim first.received == second.received
+}
+
+proof fn same_improvements(
+  first: SourceReport,
+  second: SourceReport,
+  a: Input,
+  b: Input,
+  window: Window,
+) {
+  require describes_input(first, a, window), describes_input(second, b, window)
+  require have_same_newest(a.source.delivered, b.source.delivered)
+  claim first.received - first.wasted == second.received - second.wasted
+}
+
+pub proof fn reordered_parts<T: Exact>(a: [T], b: [T], updates: fn(T) -> [Update]) {
+  require is_permutation(a, b)
+  claim is_permutation(a.flat_map(updates), b.flat_map(updates))
+
+  prove every update in a.flat_map(updates) + b.flat_map(updates) {
+    a.flat_map(updates).count_of(update) == b.flat_map(updates).count_of(update)
+  } by {
+    count_in_parts(a, updates, update)
+    count_in_parts(b, updates, update)
+    permutation_sum(a, b, item => updates(item).count_of(update))
+  }
+}
+
+proof fn count_in_parts<T: Exact>(items: [T], updates: fn(T) -> [Update], update: Update) {
+  claim items.flat_map(updates).count_of(update)
+    == items.sum(item => updates(item).count_of(update))
+}
