@@ -73,8 +73,9 @@ hasn't sent anything yet.
 | `sources` | For each input: its `name`, its own `unknown` time, the time that it's `blamed` for, and how many updates were `received` in the window and `wasted`. |
 
 An update is wasted if it doesn't make its source fresher: it's no newer than one already received,
-or it arrives together with a newer one. Its creation still counts as production. Inputs that are
-equally old are each blamed in full, so blame can add up to more than the known time.
+or it arrives together with a newer one. Its creation still counts as production, so recording it
+can move age from `production` to `delivery`. Inputs that are equally old are each blamed in full, so
+blame can add up to more than the known time.
 
 A history keeps every update, at 32 bytes each. `measure` scans all of its inputs' updates, and sorts
 those in the window. A window of a million updates from a thousand sources takes about a quarter of a
@@ -90,8 +91,7 @@ history, view and window, it's proved that:
 - Production is the age that instant delivery would leave. Production and delivery are never
   negative, and add up exactly, both as totals and as averages.
 - The unknown time is exactly the time before the first update, for the view and for each source.
-- An update older than one already received changes no age, and the wasted count is the updates
-  received less the number of times that the source got fresher.
+- The wasted count is the updates received less the number of times that the source got fresher.
 - Each input is blamed for exactly the time in which it was the oldest, and none is blamed for
   longer than the one that's named. On a tie, that's the first of them that you named.
 - `sources` lists just the inputs that you named, once each, in the order that you first named them.
@@ -103,6 +103,11 @@ history, view and window, it's proved that:
 
 - The same `record` and `record_undelivered` calls, in any order, give the same report in every
   field.
+- Recording an update that's no newer than one which had arrived by then adds exactly one to its
+  source's `received` and `wasted` in a window that it arrives in, and to no other count. The total,
+  average and peak age, the time over the limit, the unknown time and the blame stay as they were.
+  It can move age from production to delivery, but never the other way.
+- The same goes for an undelivered update, except that it adds to no count.
 
 Only tested: `square_seconds()`, the messages of both failures, and speed. The tests also
 compare whole reports with an independent slow model, and run a million updates from up to a million

@@ -1,6 +1,7 @@
 // Laws about several calls, each stated on the real `record` and `measure`. This file is only here
 // for its proofs, and the package's users can't import it.
-import ./src/comparison
+import ./src/comparison { are_equally_fresh, shifts_only_to_delivery, wastes_more }
+import ./src/meaning
 import ./src/timeline { Update }
 import ./src/window { Window }
 import ./staleness { History }
@@ -69,4 +70,95 @@ pub proof fn order_of_recording_changes_no_report(
       and b.measure(names, window.start, window.end, limit) returns second {
     comparison.same_report(first, second, a.inputs(names), b.inputs(names), window, limit)
   }
+}
+
+// An update that's no newer than one which had arrived by then improves nothing. It's counted as
+// wasted once, against its own source, in a window that it arrives in.
+pub proof fn overtaken_update_is_wasted(
+  history: History,
+  source: Str,
+  late: Update,
+  names: [Str],
+  window: Window,
+  limit: Duration,
+) {
+  require any other in history.source(source).delivered {
+    other.arrived <= late.arrived and other.created >= late.created
+  }
+
+  claim if history.measure(names, window.start, window.end, limit) returns before {
+    after = with_update(history, source, late).measure(names, window.start, window.end, limit)
+    are_equally_fresh(before, after)
+      and shifts_only_to_delivery(before, after)
+      and every i, input in before.sources {
+        is_counted = input.name == source and window.start <= late.arrived < window.end
+        wastes_more(input, after.sources[i], if is_counted { 1 } else { 0 })
+      }
+  }
+
+  changed = with_update(history, source, late)
+  if history.measure(names, window.start, window.end, limit) returns before
+      and changed.measure(names, window.start, window.end, limit) returns after {
+    a = history.inputs(names)
+    b = changed.inputs(names)
+    meaning.overtaken_update_changes_nothing(history.source(source).delivered, late)
+    prove comparison.show_the_same(a, b)
+    comparison.same_freshness(before, after, a, b, window, limit)
+    comparison.production_never_rises(a, b, window)
+    prove every i, input in before.sources {
+      is_counted = input.name == source and window.start <= late.arrived < window.end
+      wastes_more(input, after.sources[i], if is_counted { 1 } else { 0 })
+    } by {
+      comparison.extra_updates_are_wasted(
+        input,
+        after.sources[i],
+        a[i],
+        b[i],
+        if input.name == source { [late] } else { [] },
+        window,
+      )
+    }
+  }
+}
+
+// An update that never arrives improves nothing, and is neither received nor wasted.
+pub proof fn undelivered_update_improves_nothing(
+  history: History,
+  source: Str,
+  created: Moment,
+  names: [Str],
+  window: Window,
+  limit: Duration,
+) {
+  claim if history.measure(names, window.start, window.end, limit) returns before {
+    after =
+      with_undelivered(history, source, created).measure(names, window.start, window.end, limit)
+    are_equally_fresh(before, after)
+      and shifts_only_to_delivery(before, after)
+      and every i, input in before.sources { wastes_more(input, after.sources[i], 0) }
+  }
+
+  changed = with_undelivered(history, source, created)
+  if history.measure(names, window.start, window.end, limit) returns before
+      and changed.measure(names, window.start, window.end, limit) returns after {
+    a = history.inputs(names)
+    b = changed.inputs(names)
+    prove comparison.show_the_same(a, b)
+    comparison.same_freshness(before, after, a, b, window, limit)
+    comparison.production_never_rises(a, b, window)
+    prove every i, input in before.sources { wastes_more(input, after.sources[i], 0) } by {
+      comparison.extra_updates_are_wasted(input, after.sources[i], a[i], b[i], [], window)
+    }
+  }
+}
+
+// A claim can't make a call that edits a history, so these make it on a copy.
+fn with_update(take history: History, source: Str, update: Update) -> History {
+  history.record(source, update.created, update.arrived)
+  history
+}
+
+fn with_undelivered(take history: History, source: Str, created: Moment) -> History {
+  history.record_undelivered(source, created)
+  history
 }

@@ -145,12 +145,20 @@ test "a view's inputs can be names that were made at run time" {
   expect history.measure(names, at(0), at(10), 5s).unknown == 3s
 }
 
-test "an update that's older than one already received is wasted, and changes no age" {
+test "an update that's older than one already received is wasted, and improves nothing" {
   before = measure_one([(0, 0), (4, 5)], 0, 10)
   after = measure_one([(0, 0), (4, 5), (2, 7)], 0, 10)
   expect before.sources[0].wasted == 0
   expect after.sources[0].received == 3 and after.sources[0].wasted == 1
   expect after.total == before.total and after.age?.peak == before.age?.peak
+}
+
+test "an overtaken update can move age from production to delivery" {
+  // With instant delivery, it would have made the source 2s fresher from 2s to 4s.
+  before = measure_one([(0, 0), (4, 5)], 0, 10)
+  after = measure_one([(0, 0), (4, 5), (2, 7)], 0, 10)
+  expect before.production.square_seconds() == 26.0 and before.delivery.square_seconds() == 4.0
+  expect after.production.square_seconds() == 22.0 and after.delivery.square_seconds() == 8.0
 }
 
 test "repeats are wasted, and so is all but the newest of a batch" {

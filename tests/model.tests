@@ -154,6 +154,37 @@ test "the order of recording makes no difference to a busy history" (seed: u64) 
   expect measured(events, query) == report
 }
 
+test "an overtaken update adds one to the waste, and changes nothing else but the shares" (
+  seed: u64,
+) {
+  var rng = random.new(seed)
+  query = any_query(edit rng)
+  newer = Event { source: any_name(edit rng), created: rng.below(28) - 7, delay: rng.below(7) }
+  events = busy_events(edit rng) + [newer]
+
+  // Either gap may be zero, which makes it a repeat or part of a batch.
+  created = newer.created - rng.below(4)
+  arrived = newer.created + (try newer.delay) + rng.below(4)
+  late = Event { source: newer.source, created, delay: arrived - created }
+
+  var expected = measured(events, query)
+  for edit source in expected.sources {
+    if source.name == late.source.name and query.ticks().has(arrived) {
+      source.received += 1
+      source.wasted += 1
+    }
+  }
+
+  after = measured(events + [late], query)
+  expect without_shares(after) == without_shares(expected)
+  expect after.production.doubled_square_micros <= expected.production.doubled_square_micros
+}
+
+fn without_shares(report: Report) -> Report {
+  age = report.age.map(summary => Age { ..summary, average_production: 0s, average_delivery: 0s })
+  Report { ..report, age, production: accumulated([]), delivery: accumulated([]) }
+}
+
 // Generated lists are mostly short, and leave most of a window unknown.
 fn busy_events(edit rng: random.Rng) -> List<Event> {
   List.filled_by(rng.below(80), _ => {
