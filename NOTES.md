@@ -19,6 +19,7 @@
 5. A view is exactly as fresh as its oldest input.
 6. The source that's blamed is one that was the oldest input for the longest time.
 7. The order in which I report updates makes no difference.
+8. Windows that are laid end to end add up to the whole window, in times, totals and counts.
 
 ## Other rules
 - Averages are rounded to the nearest microsecond, and a half is rounded up. The delivery average

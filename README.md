@@ -108,6 +108,8 @@ history, view and window, it's proved that:
   average and peak age, the time over the limit, the unknown time and the blame stay as they were.
   It can move age from production to delivery, but never the other way.
 - The same goes for an undelivered update, except that it adds to no count.
+- Cut a window anywhere, and its two parts add up to the whole in every time, total and count, for
+  the view and for each source. The whole's peak is the higher of theirs.
 
 Only tested: `square_seconds()`, the messages of both failures, and speed. The tests also
 compare whole reports with an independent slow model, and run a million updates from up to a million

@@ -152,6 +152,29 @@ pub proof fn undelivered_update_improves_nothing(
   }
 }
 
+// Two windows that are laid end to end add up to the whole, so nothing is lost or counted twice.
+pub proof fn adjacent_windows_add_up(
+  history: History,
+  names: [Str],
+  early: Window,
+  late: Window,
+  limit: Duration,
+) {
+  require early.end == late.start
+  claim if history.measure(names, early.start, late.end, limit) returns whole {
+    first = history.measure(names, early.start, early.end, limit)
+    second = history.measure(names, late.start, late.end, limit)
+    comparison.is_sum(whole, first, second)
+  }
+
+  if history.measure(names, early.start, late.end, limit) returns whole
+      and history.measure(names, early.start, early.end, limit) returns first
+      and history.measure(names, late.start, late.end, limit) returns second {
+    window = Window { start: early.start, end: late.end }
+    comparison.reports_join(whole, first, second, history.inputs(names), window, early, late, limit)
+  }
+}
+
 // A claim can't make a call that edits a history, so these make it on a copy.
 fn with_update(take history: History, source: Str, update: Update) -> History {
   history.record(source, update.created, update.arrived)

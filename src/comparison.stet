@@ -1,11 +1,11 @@
 // How two reports can compare. The laws in proved.stet are stated in these terms.
-part lemmas/same_freshness, lemmas/reordering, lemmas/extra_update
+part lemmas/same_freshness, lemmas/reordering, lemmas/extra_update, lemmas/joining
 
 import ./meaning {
   actual_ages, blamed_ticks, describes_input, is_nearest_mean, is_right, known_ticks, newest,
   no_update, production_ages, shown, shown_instantly,
 }
-import ./report { Report, SourceReport }
+import ./report { AccumulatedAge, Report, SourceReport }
 import ./source { Input, Source }
 import ./timeline { Update }
 import ./window { Window }
@@ -37,3 +37,39 @@ pub spec fn shifts_only_to_delivery(before: Report, after: Report) -> Bool {
   after.production.doubled_square_micros <= before.production.doubled_square_micros
     and after.delivery.doubled_square_micros >= before.delivery.doubled_square_micros
 }
+
+// Every time, total and count of the whole is the sum of the parts', and its peak is the higher
+// one.
+pub spec fn is_sum(whole: Report, first: Report, second: Report) -> Bool {
+  is_time_sum(whole.unknown, first.unknown, second.unknown)
+    and is_time_sum(whole.known, first.known, second.known)
+    and is_time_sum(whole.over_limit, first.over_limit, second.over_limit)
+    and is_age_sum(whole.total, first.total, second.total)
+    and is_age_sum(whole.production, first.production, second.production)
+    and is_age_sum(whole.delivery, first.delivery, second.delivery)
+    and peak(whole) == max(peak(first), peak(second))
+    and whole.sources.size == first.sources.size
+    and whole.sources.size == second.sources.size
+    and every i, source in whole.sources {
+      is_source_sum(source, first.sources[i], second.sources[i])
+    }
+}
+
+spec fn is_source_sum(whole: SourceReport, first: SourceReport, second: SourceReport) -> Bool {
+  whole.name == first.name
+    and whole.name == second.name
+    and is_time_sum(whole.unknown, first.unknown, second.unknown)
+    and is_time_sum(whole.blamed, first.blamed, second.blamed)
+    and whole.received == first.received + second.received
+    and whole.wasted == first.wasted + second.wasted
+}
+
+spec fn is_time_sum(whole: Duration, first: Duration, second: Duration) -> Bool {
+  whole.micros() == first.micros() + second.micros()
+}
+
+spec fn is_age_sum(whole: AccumulatedAge, first: AccumulatedAge, second: AccumulatedAge) -> Bool {
+  whole.doubled_square_micros == first.doubled_square_micros + second.doubled_square_micros
+}
+
+spec fn peak(report: Report) -> Duration { report.age?.peak else 0s }

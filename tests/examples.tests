@@ -170,6 +170,9 @@ test "an update is counted in the window that it arrives in" {
   updates = [(3, 4), (1, 5), (2, 10)]
   expect measure_one(updates, 0, 5).sources[0].wasted == 0
   expect measure_one(updates, 5, 10).sources[0].wasted == 1
+  expect measure_one(updates, 10, 15).sources[0].wasted == 1
+  start = each(0, 5, 10)
+  expect measure_one(updates, start, start + 5).sources[0].received == 1
 }
 
 test "a report shows which input kept the view unknown, and lists a repeated input once" {

@@ -112,7 +112,7 @@ fn modeled(events: [Event], query: Query) -> Report {
   }
 }
 
-fn measured(events: [Event], query: Query) -> Report {
+fn history_of(events: [Event]) -> History {
   var history = History.new()
   for event in events {
     if event.delay is some(delay) {
@@ -122,6 +122,11 @@ fn measured(events: [Event], query: Query) -> Report {
     }
   }
 
+  history
+}
+
+fn measured(events: [Event], query: Query) -> Report {
+  history = history_of(events)
   end = at(query.start + query.length)
   history.measure(query.inputs.map(input => input.name), at(query.start), end, query.limit * 1us)
 }
@@ -183,6 +188,43 @@ test "an overtaken update adds one to the waste, and changes nothing else but th
 fn without_shares(report: Report) -> Report {
   age = report.age.map(summary => Age { ..summary, average_production: 0s, average_delivery: 0s })
   Report { ..report, age, production: accumulated([]), delivery: accumulated([]) }
+}
+
+test "windows that are laid end to end add up to the whole" (seed: u64) {
+  var rng = random.new(seed)
+  events = busy_events(edit rng)
+  query = any_query(edit rng)
+
+  // Cuts may coincide, which leaves an empty window between them.
+  var cuts = List.filled_by(1 + rng.below(4), _ => rng.below(query.length + 1))
+  cuts = (cuts + [0, query.length]).sorted()
+  history = history_of(events)
+  names = query.inputs.map(input => input.name)
+  parts = List.filled_by(cuts.size - 1, i => {
+    history.measure(
+      names,
+      at(query.start + cuts[i]),
+      at(query.start + cuts[i + 1]),
+      query.limit * 1us,
+    )
+  })
+
+  whole = measured(events, query)
+  for i, amount in amounts(whole) { expect parts.sum(part => amounts(part)[i]) == amount }
+  expect parts.filter_map(part => part.age?.peak).max() == whole.age?.peak
+}
+
+// Every time, total and count in a report.
+fn amounts(report: Report) -> List<Int> {
+  times = [report.unknown, report.known, report.over_limit].map(time => time.micros())
+  totals =
+    [report.total, report.production, report.delivery].map(age => Int(age.doubled_square_micros))
+  var all = times + totals
+  for source in report.sources {
+    all.extend([source.unknown.micros(), source.blamed.micros(), source.received, source.wasted])
+  }
+
+  all
 }
 
 // Generated lists are mostly short, and leave most of a window unknown.
