@@ -99,8 +99,13 @@ history, view and window, it's proved that:
   above says so, and then changes nothing. `InvalidQuery` names the first fault in the table's order,
   and `ArrivedBeforeCreated` holds the update that was refused. No arithmetic overflows.
 
-[proved.stet](proved.stet) has the laws that compare reports. They're proved of the real calls:
+[proved.stet](proved.stet) has the laws that follow, which are proved of the real calls:
 
+- No report contradicts itself. Known and unknown time add up to the window, and there's an age and
+  an input to blame exactly when some time is known. The average is never above the peak, and there's
+  time over the limit exactly when the peak is over it. Neither that time nor an input's blame
+  exceeds the known time, a view is unknown for at least as long as any input, and `wasted` is
+  between zero and `received`.
 - The same `record` and `record_undelivered` calls, in any order, give the same report in every
   field.
 - Recording an update that's no newer than one which had arrived by then adds exactly one to its

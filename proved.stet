@@ -46,6 +46,22 @@ spec fn Call.instant(self, name: Str) -> [Update] {
   [Update { created: @created, arrived: @created }]
 }
 
+// No report contradicts itself, as by a peak over the limit with no time over it.
+pub proof fn every_report_is_consistent(
+  history: History,
+  names: [Str],
+  window: Window,
+  limit: Duration,
+) {
+  claim if history.measure(names, window.start, window.end, limit) returns report {
+    meaning.is_consistent(report, window, limit)
+  }
+
+  if history.measure(names, window.start, window.end, limit) returns report {
+    meaning.right_report_is_consistent(report, history.inputs(names), window, limit)
+  }
+}
+
 // The same calls in any order give the same report, in every field.
 pub proof fn order_of_recording_changes_no_report(
   calls: [Call],

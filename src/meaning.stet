@@ -1,6 +1,6 @@
 // What the measures mean, one microsecond at a time. Only claims use these definitions. A tick is a
 // microsecond, counted from the epoch.
-part lemmas/meaning
+part lemmas/meaning, lemmas/consistency
 
 import ./report { Report, SourceReport }
 import ./source { Input }
@@ -141,6 +141,23 @@ pub spec fn is_right(report: Report, inputs: [Input], window: Window, limit: Dur
     and adds_up(report, window)
     and has_right_sources(report, inputs, window)
     and is_most_blamed(report.most_to_blame, report.sources)
+}
+
+// What a reader of a report takes for granted. This uses none of the definitions above, and no
+// helper of the code's, so it doesn't share their mistakes.
+pub spec fn is_consistent(report: Report, window: Window, limit: Duration) -> Bool {
+  report.known.micros() + report.unknown.micros() == window.end.micros() - window.start.micros()
+    and 0s <= report.over_limit <= report.known
+    and (report.age is none) == (report.known == 0s)
+    and (report.most_to_blame is none) == (report.known == 0s)
+    and (every source in report.sources { source.unknown <= report.unknown })
+    and (every source in report.sources { 0s <= source.blamed <= report.known })
+    and (every source in report.sources { 0 <= source.wasted <= source.received })
+    and if report.age is some(age) {
+      age.average <= age.peak and (report.over_limit > 0s) == (age.peak > limit)
+    } else {
+      report.total.doubled_square_micros == 0
+    }
 }
 
 // Where a name first comes in a query.
