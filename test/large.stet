@@ -33,6 +33,38 @@ fn check_round_robin(source_count: Int) {
   if not is_right { fail WrongAnswer { source_count } }
 }
 
+// Every source sends the same updates, and the later that one is created, the sooner it arrives. So
+// all but one are wasted, and the sources tie for blame. Each is named once for each update.
+fn check_overtaking(source_count: Int) {
+  names = List.filled_by(update_count, n => "sensor {source_count - n % source_count}")
+  each_sends = update_count / source_count
+  start = Moment.epoch()
+  var history = History.new()
+  for n, name in names {
+    lag = (each_sends - 1 - n / source_count) * 1s
+    history.record(name, created: start - lag, arrived: start + lag)
+  }
+
+  length = each_sends * 1s
+  began = Clock.monotonic()
+  report = history.measure(names, start, start + length, 1s)
+  Console.print(
+    "{source_count.with_noun("source", "sources")}, overtaken: {Clock.monotonic() - began}"
+  )
+
+  is_right = report.age?.peak == length
+    and report.over_limit == length - 1s
+    and report.most_to_blame == names[0]
+    and report.sources.map(source => source.name) == names[..source_count]
+    and report.sources.all(source => source.blamed == length)
+    and report.sources.all(
+      source => source.received == each_sends and source.wasted == each_sends - 1
+    )
+
+  if not is_right { fail WrongAnswer { source_count } }
+}
+
 fn main() {
   for source_count in [1, 1000, 100_000, update_count] { check_round_robin(source_count) }
+  for source_count in [1, 100_000] { check_overtaking(source_count) }
 }

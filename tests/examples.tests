@@ -145,6 +145,15 @@ test "a view's inputs can be names that were made at run time" {
   expect history.measure(names, at(0), at(10), 5s).unknown == 3s
 }
 
+test "any text is a name, and names that look alike are different sources" {
+  names: List<Text> = ["feed", "Feed", "feed ", "", "f\u{e9}ed", "fe\u{301}ed"]
+  var history = History.new()
+  for second, name in names { history.record(name, at(second), at(second)) }
+  report = history.measure(names, at(0), at(10), 5s)
+  expect report.sources.map(source => source.name) == names
+  expect report.sources.map(source => source.unknown) == [0s, 1s, 2s, 3s, 4s, 5s]
+}
+
 test "an update that's older than one already received is wasted, and improves nothing" {
   before = measure_one([(0, 0), (4, 5)], 0, 10)
   after = measure_one([(0, 0), (4, 5), (2, 7)], 0, 10)
