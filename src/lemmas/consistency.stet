@@ -80,10 +80,6 @@ proof fn unknown_input_makes_view_unknown(inputs: [Input], index: Int, ticks: [I
   claim ticks.count(tick => newest(inputs[index].source.delivered, tick) == no_update)
       + ticks.count(tick => shown(inputs, tick) != no_update)
     <= ticks.size
-
-  prove every tick in ticks {
-    no_update <= shown(inputs, tick) <= newest(inputs[index].source.delivered, tick)
-  }
 }
 
 proof fn improvements_are_arrivals(updates: [Update], start: Int, end: Int) {
@@ -93,6 +89,8 @@ proof fn improvements_are_arrivals(updates: [Update], start: Int, end: Int) {
 
   if start < end {
     improvements_are_arrivals(updates, start, end - 1)
+
+    // The last tick can only be an improvement if an update arrives in it.
     prove updates.count(update => start <= update.arrived.micros() < end)
       == updates.count(update => start <= update.arrived.micros() < end - 1)
         + updates.count(update => update.arrived.micros() == end - 1)

@@ -27,10 +27,6 @@ proof fn instant_view_is_no_older(a: [Input], b: [Input], tick: Int) {
   }
 
   claim shown_instantly(a, tick) <= shown_instantly(b, tick)
-
-  prove every i in 0..a.size {
-    newest(a[i].source.instant, tick) <= newest(b[i].source.instant, tick)
-  }
 }
 
 proof fn integral_grows(lower: [Int], upper: [Int]) {

@@ -20,7 +20,6 @@ pub proof fn reports_join(
   claim is_sum(whole, first, second)
 
   ages_join(inputs, window, early, late)
-  prove is_peak(peak(whole), actual_ages(inputs, window))
   peaks_join(
     peak(whole),
     peak(first),
@@ -39,8 +38,6 @@ pub proof fn reports_join(
 proof fn ticks_join(window: Window, early: Window, late: Window) {
   require is_cut(window, early, late)
   claim window.ticks() == early.ticks() + late.ticks()
-
-  range_list_join(window.start.micros(), early.end.micros(), window.end.micros())
 }
 
 proof fn ages_join(inputs: [Input], window: Window, early: Window, late: Window) {

@@ -22,15 +22,11 @@ pub proof fn same_report(
       and have_same_newest(a[i].source.instant, b[i].source.instant)
   } by {
     same_newest(a[i].source.delivered, b[i].source.delivered)
-    same_newest(a[i].source.instant, b[i].source.instant)
+    same_newest(a[i].source.instant, b[i].source.instant)  // This covers undelivered updates.
   }
 
   same_freshness(first, second, a, b, window, limit)
   same_production(a, b, window)
-  if first.age is some(age) and second.age is some(other) {
-    area = first.production.doubled_square_micros
-    only_one_nearest_mean(age.average_production, other.average_production, area, first.known)
-  }
 
   prove every i in 0..a.size { first.sources[i] == second.sources[i] } by {
     same_received(first.sources[i], second.sources[i], a[i], b[i], window)
@@ -44,9 +40,7 @@ pub spec fn is_reordering(a: Source, b: Source) -> Bool {
 
 proof fn same_newest(a: [Update], b: [Update]) {
   require is_permutation(a, b)
-  claim every tick: Int { newest(a, tick) == newest(b, tick) } by {
-    meaning.order_changes_nothing(a, b, tick)
-  }
+  claim every tick: Int { newest(a, tick) == newest(b, tick) }
 }
 
 proof fn same_production(a: [Input], b: [Input], window: Window) {
@@ -93,7 +87,9 @@ pub proof fn reordered_parts<T: Exact>(a: [T], b: [T], updates: fn(T) -> [Update
     a.flat_map(updates).count_of(update) == b.flat_map(updates).count_of(update)
   } by {
     count_in_parts(a, updates, update)
-    count_in_parts(b, updates, update)
+    count_in_parts(b, updates, update)  // Both counts are sums over the same items.
+
+    // A sum is the same in any order.
     permutation_sum(a, b, item => updates(item).count_of(update))
   }
 }

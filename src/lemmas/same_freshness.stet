@@ -30,7 +30,6 @@ pub proof fn same_freshness(
     )
   }
 
-  prove every i in 0..a.size { first.sources[i].unknown == second.sources[i].unknown }
   same_most_blamed(first, second)
 }
 
