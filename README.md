@@ -99,7 +99,7 @@ history, view and window, it's proved that:
   above says so, and then changes nothing. `InvalidQuery` names the first fault in the table's order,
   and `ArrivedBeforeCreated` holds the update that was refused. No arithmetic overflows.
 
-[proved.stet](proved.stet) has the laws that follow, which are proved of the real calls:
+[proved.stet](proved.stet) proves these laws of the real calls:
 
 - No report contradicts itself. Known and unknown time add up to the window, and there's an age and
   an input to blame exactly when some time is known. The average is never above the peak, and there's
@@ -116,6 +116,18 @@ history, view and window, it's proved that:
 - Cut a window anywhere, and its two parts add up to the whole in every time, total and count, for
   the view and for each source. The whole's peak is the higher of theirs.
 
-Only tested: `square_seconds()`, the messages of both failures, and speed. The tests also
-compare whole reports with an independent slow model, and run a million updates from up to a million
-sources.
+Where the proofs stop:
+
+- They cover calls that return, so they don't rule out running out of memory. They assume the claims
+  of Stet's standard library.
+- They take your timestamps as true. Clock skew is only noticed if it puts an arrival before its
+  creation.
+- They show that the code follows the definitions, and not that those are the ones you want.
+  [NOTES.md](NOTES.md) has the readings of the spec that were chosen.
+- Averages and `most_to_blame` don't add up across windows. Work them out from the added totals and
+  times. The law is proved for one cut, and more follow by cutting again.
+
+Only tested: `square_seconds()`, the message of `ArrivedBeforeCreated` and the three of
+`InvalidQuery`. The tests also compare whole reports with an independent slow model, and run a
+million updates from up to a million sources. That would show a quadratic step, but no test holds
+the package to the time and memory figures above. None of the rules is left to a check at run time.

@@ -117,6 +117,7 @@ pub fn History.measure(self, inputs: [Str], start: Moment, end: Moment, limit: D
   measure(@inputs(inputs), Window { start, end }, limit)
 }
 
+// This and `source` are internal so that proved.stet can use them. The package's users can't.
 internal fn History.inputs(self, names: [Str]) -> List<Input> {
   claim meaning.lists_in_order(result.map(input => input.name), names)
   claim every input in result { identical(input.source, @source(input.name)) }
