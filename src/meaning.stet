@@ -28,15 +28,25 @@ pub spec fn newest(updates: [Update], tick: Int) -> Int {
   if last.arrived.micros() <= tick { max(earlier, last.created.micros()) } else { earlier }
 }
 
+// A list's `min` is ordinary code, so it would limit the list's size, and a program that imports
+// this package can't prove that limit in our lemmas.
+spec fn earliest(ticks: [Int]) -> Int {
+  claim every tick in ticks { result <= tick }
+  claim if ticks.is_empty() { result == no_update } else { ticks.has(result) }
+
+  last = ticks.last() else return no_update
+  if ticks.size == 1 { last } else { min(earliest(ticks[..ticks.size - 1]), last) }
+}
+
 // When the oldest thing that a view shows at this tick was created. That's `no_update` until every
 // input has had one.
 pub spec fn shown(inputs: [Input], tick: Int) -> Int {
-  inputs.map(input => newest(input.source.delivered, tick)).min() else no_update
+  earliest(inputs.map(input => newest(input.source.delivered, tick)))
 }
 
 // The same, if every update had arrived as soon as it was created.
 pub spec fn shown_instantly(inputs: [Input], tick: Int) -> Int {
-  inputs.map(input => newest(input.source.instant, tick)).min() else no_update
+  earliest(inputs.map(input => newest(input.source.instant, tick)))
 }
 
 pub spec fn known_ticks(inputs: [Input], window: Window) -> [Int] {
