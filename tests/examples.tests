@@ -1,5 +1,5 @@
 // Cases that were worked out by hand.
-import staleness { ArrivedBeforeCreated, History, InvalidQuery, Report }
+import staleness { AccumulatedAge, ArrivedBeforeCreated, History, InvalidQuery, Report }
 
 fn at(seconds: Int) -> Moment { Moment.from_seconds(seconds) }
 
@@ -58,6 +58,15 @@ test "the longest window there is doesn't overflow" {
   expect report.total.doubled_square_micros == i128(1 << 60) * (1 << 60)
   expect report.age?.average == (last - first) / 2 and report.age?.peak == last - first
   expect report.over_limit == last - first
+}
+
+test "square seconds keep their fractions, and go past what 64 bits can hold" {
+  // An update that's left for t seconds adds up to t * t / 2.
+  expect measure_one([(0, 0)], 0, 1).total.square_seconds() == 0.5
+  expect measure_one([(0, 0)], 0, 86_400).total.square_seconds() == 3_732_480_000.0
+  expect AccumulatedAge { doubled_square_micros: 1 }.square_seconds() == 5.0e-13
+  expect AccumulatedAge { doubled_square_micros: i128(1 << 60) * (1 << 60) }.square_seconds()
+    == 6.646139978924579e23
 }
 
 test "an update that arrives before it's created is refused, and isn't recorded" {
