@@ -97,7 +97,8 @@ history, view and window, it's proved that:
 - `sources` lists just the inputs that you named, once each, in the order that you first named them.
 - Recording adds just that update, to just that source. A call is refused exactly when the table
   above says so, and then changes nothing. `InvalidQuery` names the first fault in the table's order,
-  and `ArrivedBeforeCreated` holds the update that was refused. No arithmetic overflows.
+  and `ArrivedBeforeCreated` holds the update that was refused.
+- Every call ends, and none panics. No arithmetic overflows.
 
 [proved.stet](proved.stet) proves these laws of the real calls:
 
@@ -118,8 +119,8 @@ history, view and window, it's proved that:
 
 Where the proofs stop:
 
-- They cover calls that return, so they don't rule out running out of memory. They assume the claims
-  of Stet's standard library.
+- They don't rule out running out of memory, or a call made when the stack is already nearly full.
+  They assume the claims of Stet's standard library.
 - They take your timestamps as true. Clock skew is only noticed if it puts an arrival before its
   creation.
 - They show that the code follows the definitions, and not that those are the ones you want.

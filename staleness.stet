@@ -3,7 +3,8 @@
 
 pub module
 
-must only panic explicitly
+must not panic
+must terminate
 
 import ./src/meaning
 import ./src/measure { measure }
