@@ -5,10 +5,14 @@
   remain if every update arrived the instant it was created, and delivery to be the rest. The other
   reading, in which delivery is the shown update's travel time, would blame a network outage on a
   producer that never stopped. A view is split the same way, with all its inputs arriving instantly.
+  Our reading needs to know of updates that haven't arrived. A receiver can't, so it sees lost
+  updates, and those still on their way, as slow production. The other reading needs only arrivals.
 - **Is an update wasted if it's as old as one already received, or arrives at the same moment as a
   newer one?** We say yes to both, since neither improves freshness.
 - **What does "most often to blame" count?** We count the time for which an input was the view's
-  oldest, whether or not the view was over its limit.
+  oldest, whether or not the view was over its limit. So an input that's a little older most of the
+  time is named ahead of one whose outage caused all the time over the limit. The other reading
+  counts only that time, and would name nobody for a view that stayed within its limit.
 
 ## Rules that must always hold
 1. The age at each moment is that of the newest update that had arrived by then.

@@ -59,6 +59,13 @@ A view is only as fresh as its oldest input. To measure one source, name only th
 view made of other views, name all of their sources. A name that was never recorded is a source that
 hasn't sent anything yet.
 
+**If you measure as updates come in, end the window at least your longest delay ago.** An update
+that's still on its way looks like one that was never sent, so a slow link shows up as slow
+production. With an update every second that takes 30s to arrive, the last 10s show 25s of
+production, where the true share is 0.5s. Only the two shares are affected, and they're settled once
+you've recorded every update that was created before `end`. A sender can use `record_undelivered`
+instead of waiting.
+
 ## The report
 
 | Field | Meaning |
@@ -128,7 +135,8 @@ Where the proofs stop:
 - Averages and `most_to_blame` don't add up across windows. Work them out from the added totals and
   times. The law is proved for one cut, and more follow by cutting again.
 
-Only tested: `square_seconds()`, the message of `ArrivedBeforeCreated` and the three of
-`InvalidQuery`. The tests also compare whole reports with an independent slow model, and run a
-million updates from up to a million sources. That would show a quadratic step, but no test holds
-the package to the time and memory figures above. None of the rules is left to a check at run time.
+Only tested: `square_seconds()`, the message of `ArrivedBeforeCreated`, the three of `InvalidQuery`,
+and that an update created at or after `end` changes nothing in a report. The tests also compare
+whole reports with an independent slow model, and run a million updates from up to a million
+sources. That would show a quadratic step, but no test holds the package to the time and memory
+figures above. None of the rules is left to a check at run time.

@@ -133,6 +133,15 @@ test "an update that was recorded on its way counts once when it arrives" {
   expect history.measure(["feed"], at(0), at(10), 5s) == measure_one([(0, 0), (4, 7)], 0, 10)
 }
 
+test "updates that are on their way count as production until they're recorded" {
+  // One is sent every second, and takes 30s. By 600s, only the first 571 have arrived.
+  updates = List.filled_by(600, second => (second, second + 30))
+  so_far = try measure_one(updates[..571], 590, 600).age
+  settled = try measure_one(updates, 590, 600).age
+  expect so_far.average_production == 25s and so_far.average_delivery == 5.5s
+  expect settled.average_production == 500ms and settled.average_delivery == 30s
+}
+
 test "a view is as old as its oldest input, and unknown until it has them all" {
   // Its age follows "a" from 2s to 6s, and then "b" from 4s to 8s.
   history = history_of([("a", 0, 0), ("b", 2, 2), ("a", 6, 6), ("unused", 0, 9)])
@@ -206,6 +215,19 @@ test "blame goes by time, and not by the number of turns or the highest peak" {
   report = history.measure(["spiky", "steady"], at(100), at(110), 5s)
   expect report.sources.map(source => source.blamed) == [2s, 8s]
   expect report.most_to_blame == "steady"
+}
+
+test "blame counts time under the limit too" {
+  // "flaky" is sent every second, apart from one outage, which causes all the time over the limit.
+  var history = History.new()
+  for second in 0..3600 {
+    if second % 10 == 0 { history.record("steady", at(second), at(second)) }
+    if second < 1000 or second >= 1600 { history.record("flaky", at(second), at(second)) }
+  }
+
+  report = history.measure(["flaky", "steady"], at(0), at(3600), 30s)
+  expect report.over_limit == 571s and report.most_to_blame == "steady"
+  expect history.measure(["steady"], at(0), at(3600), 30s).over_limit == 0s
 }
 
 test "inputs that are equally old are both blamed, and the first to be named is picked" {

@@ -214,6 +214,14 @@ test "windows that are laid end to end add up to the whole" (seed: u64) {
   expect parts.filter_map(part => part.age?.peak).max() == whole.age?.peak
 }
 
+test "updates that are created once a window has ended change nothing in its report" (seed: u64) {
+  var rng = random.new(seed)
+  events = busy_events(edit rng)
+  query = any_query(edit rng)
+  created_in_time = events.filter(event => event.created < query.start + query.length)
+  expect measured(events, query) == measured(created_in_time, query)
+}
+
 // Every time, total and count in a report.
 fn amounts(report: Report) -> List<Int> {
   times = [report.unknown, report.known, report.over_limit].map(time => time.micros())
