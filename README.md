@@ -43,6 +43,10 @@ production 18.428571s, delivery 5s
 most to blame: stock
 ```
 
+Your `stet release` proves some of the package's claims again, which takes a few seconds the first
+time. Stet refuses `must not panic` in a program that calls `measure`. Write
+`must only panic explicitly` there, and `claim never panics except ["deep recursion"]` on the caller.
+
 [demo/main.stet](demo/main.stet) measures an hour of a dashboard, with an outage and with updates
 that overtake each other. Build and run it with `stet run demo/main.stet`.
 
@@ -84,9 +88,11 @@ or it arrives together with a newer one. Its creation still counts as production
 can move age from `production` to `delivery`. Inputs that are equally old are each blamed in full, so
 blame can add up to more than the known time.
 
-A history keeps every update, at 32 bytes each. `measure` scans all of its inputs' updates, and sorts
-those in the window. A window of a million updates from a thousand sources takes about a quarter of a
-second.
+A history keeps every update, at 32 bytes each, plus about 200 bytes for each source. `measure` scans
+all of its inputs' updates, and sorts those in the window, using about 100 bytes for each. A window
+of a million updates from a thousand sources takes about a quarter of a second. A short window still
+pays for the whole scan, so a chart's cost grows with the square of its length: with an update every
+second, measuring each minute takes 0.2s for a day, and 8s for a week.
 
 ## What's proved, and what's tested
 
@@ -140,3 +146,5 @@ and that an update created at or after `end` changes nothing in a report. The te
 whole reports with an independent slow model, and run a million updates from up to a million
 sources. That would show a quadratic step, but no test holds the package to the time and memory
 figures above. None of the rules is left to a check at run time.
+[test/importer.sh](test/importer.sh) releases the example above from a separate project, and then a
+program whose own claims rely on the package's.

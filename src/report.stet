@@ -30,7 +30,7 @@ pub data SourceReport {
 }
 
 pub data Report {
-  // The time before every input had delivered its first update. No other measure includes it.
+  // The time before every input had delivered its first update. Ages and blame leave it out.
   unknown: Duration,
   // The rest of the window.
   known: Duration,
