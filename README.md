@@ -43,9 +43,10 @@ production 18.428571s, delivery 5s
 most to blame: stock
 ```
 
-Your `stet release` proves some of the package's claims again, which takes a few seconds the first
-time. Stet refuses `must not panic` in a program that calls `measure`. Write
-`must only panic explicitly` there, and `claim never panics except ["deep recursion"]` on the caller.
+Your `stet release` proves some of the package's claims again, which can take half a minute the
+first time. Stet refuses `must not panic` in a program that calls `measure`, so write
+`must only panic explicitly` there. The function that makes the call can still say
+`claim never panics except ["deep recursion"]`.
 
 [demo/main.stet](demo/main.stet) measures an hour of a dashboard, with an outage and with updates
 that overtake each other. Build and run it with `stet run demo/main.stet`.
