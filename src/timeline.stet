@@ -3,6 +3,7 @@ part lemmas/timeline
 
 import ./meaning { newest, no_update }
 import ./span { Span, ages_in, are_in_order, shows }
+import ./stretch { Stretch, Stretches }
 import ./window { Window }
 
 pub data Update { created: Moment, arrived: Moment } where created <= arrived
@@ -227,4 +228,19 @@ pub fn Timeline.improvements(self, window: Window) -> Int {
 
 pub spec fn Timeline.rising_ticks(self, start: Int, end: Int) -> Int {
   range_list(start, end).count(tick => @at(tick) > @at(tick - 1))
+}
+
+// Returns the times in the window at which the age is over the limit.
+pub fn Timeline.stretches_over(self, limit: Duration, window: Window) -> Stretches {
+  var stretches = Stretches.new()
+  for index, step in @steps {
+    // A limit that would be reached after the last Moment is clamped to it, and so starts nothing.
+    start = max(@start_of(index, window), step.created + limit)
+    end = @start_of(index + 1, window)
+    if start < end {
+      stretches.add(Stretch { start, end, peak: end - step.created })
+    }
+  }
+
+  stretches
 }
