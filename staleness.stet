@@ -6,6 +6,7 @@ pub module
 must not panic
 must terminate
 
+import ./src/breaches { list_breaches }
 import ./src/meaning
 import ./src/measure { measure }
 import ./src/report
@@ -17,6 +18,9 @@ pub type Report = report.Report
 pub type SourceReport = report.SourceReport
 pub type Age = report.Age
 pub type AccumulatedAge = report.AccumulatedAge
+pub type BreachReport = report.BreachReport
+pub type Breach = report.Breach
+pub type TimeOver = report.TimeOver
 
 // An update can't arrive before it's created, so the two clocks must disagree. Accepting it would
 // make its age negative, and cancel real staleness out of the average.
@@ -112,10 +116,27 @@ pub fn History.measure(self, inputs: [Str], start: Moment, end: Moment, limit: D
 
   claim if succeeds { meaning.is_most_blamed(result.most_to_blame, result.sources) }
 
+  check_query(inputs, start, end, limit)
+  measure(@inputs(inputs), Window { start, end }, limit)
+}
+
+// Lists the unbroken stretches in which a view was over its limit, and what caused each. It takes
+// the same query as `measure`.
+pub fn History.list_breaches(
+  self,
+  inputs: [Str],
+  start: Moment,
+  end: Moment,
+  limit: Duration,
+) -> BreachReport fails InvalidQuery {
+  check_query(inputs, start, end, limit)
+  list_breaches(@inputs(inputs), Window { start, end }, limit)
+}
+
+fn check_query(inputs: [Str], start: Moment, end: Moment, limit: Duration) fails InvalidQuery {
   if inputs.is_empty() { fail :no_inputs }
   if end < start { fail :ends_before_start }
   if limit < 0s { fail :negative_limit }
-  measure(@inputs(inputs), Window { start, end }, limit)
 }
 
 // This and `source` are internal so that proved.stet can use them. The package's users can't.

@@ -49,3 +49,32 @@ pub data Report {
   // One for each input, in the order that they were named.
   sources: List<SourceReport>,
 }
+
+// A time over the limit, and the two parts that add up to it.
+pub data TimeOver {
+  total: Duration,
+  // The part that would be over the limit even if every update arrived as soon as it was created.
+  production: Duration,
+  delivery: Duration,
+}
+
+// An unbroken stretch of known time in which a view was over its limit, cut off at the window's
+// ends.
+pub data Breach {
+  start: Moment,
+  end: Moment,
+  peak: Duration,
+  length: TimeOver,
+  // Whether it starts with the window, and the view was over the limit in the microsecond before.
+  is_carried_in: Bool,
+}
+
+pub data BreachReport {
+  // In order of time. None is empty, and no two touch.
+  breaches: List<Breach>,
+  // The time before every input had delivered its first update, which is in no breach.
+  unknown: Duration,
+  over_limit: TimeOver,
+  // The number of breaches that weren't carried in.
+  new_breaches: Int,
+}

@@ -4,6 +4,8 @@ import ./window { Window }
 // An unbroken time over the limit, and the age that was reached in it.
 pub data Stretch { start: Moment, end: Moment, peak: Duration } where start < end
 
+pub fn Stretch.window(self) -> Window { Window { start: @start, end: @end } }
+
 // Stretches in order of time, of which no two touch.
 pub type Stretches { pub readonly list: List<Stretch> = [] }
   claim every j in 0..@list.size {

@@ -244,3 +244,9 @@ pub fn Timeline.stretches_over(self, limit: Duration, window: Window) -> Stretch
 
   stretches
 }
+
+// Whether there was an age in the microsecond before a moment, and it was over the limit.
+pub fn Timeline.is_over_just_before(self, moment: Moment, limit: Duration) -> Bool {
+  freshest = @steps.last_where(step => step.arrived < moment) else return false
+  moment - freshest.created > limit
+}

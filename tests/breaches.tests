@@ -1,0 +1,96 @@
+// Lists of breaches that were worked out by hand.
+import staleness { Breach, BreachReport, History, TimeOver }
+
+fn at(seconds: Int) -> Moment { Moment.from_seconds(seconds) }
+
+// Each update is (source, created, arrived), in seconds.
+fn history_of(updates: [(Str, Int, Int)]) -> History {
+  var history = History.new()
+  for (source, created, arrived) in updates { history.record(source, at(created), at(arrived)) }
+  history
+}
+
+// Lists the breaches of one source, whose updates are (created, arrived).
+fn list_one(updates: [(Int, Int)], start: Int, end: Int, limit: Duration) -> BreachReport {
+  history = history_of(updates.map(((created, arrived)) => ("feed", created, arrived)))
+  history.list_breaches(["feed"], at(start), at(end), limit)
+}
+
+fn sum(time: TimeOver) -> Text { "{time.total} = {time.production} + {time.delivery}" }
+
+fn outline(breach: Breach) -> Text {
+  times = "{breach.start - at(0)} to {breach.end - at(0)}"
+  "{times}, peak {breach.peak}, {sum(breach.length)}{if breach.is_carried_in { ", carried in" } else { "" }}"
+}
+
+fn outlines(report: BreachReport) -> List<Text> { report.breaches.map(breach => outline(breach)) }
+
+const sparse: List<(Int, Int)> = [(0, 1), (10, 12), (30, 31)]
+
+test "each breach is listed in order, with its peak and the two parts of its length" {
+  report = list_one(sparse, 0, 40, 8s)
+  expect outlines(report) == [
+    "8s to 12s, peak 12s, 4s = 2s + 2s",
+    "18s to 31s, peak 21s, 13s = 12s + 1s",
+    "38s to 40s, peak 10s, 2s = 2s + 0s",
+  ]
+  expect sum(report.over_limit) == "19s = 16s + 3s"
+  expect report.new_breaches == 3 and report.unknown == 1s
+}
+
+test "a breach that's cut in two is new in the first window, and carried into the second" {
+  early = list_one(sparse, 0, 20, 8s)
+  expect outlines(early)
+    == ["8s to 12s, peak 12s, 4s = 2s + 2s", "18s to 20s, peak 10s, 2s = 2s + 0s"]
+  expect sum(early.over_limit) == "6s = 4s + 2s" and early.new_breaches == 2
+
+  late = list_one(sparse, 20, 40, 8s)
+  expect outlines(late)
+    == ["20s to 31s, peak 21s, 11s = 10s + 1s, carried in", "38s to 40s, peak 10s, 2s = 2s + 0s"]
+  expect sum(late.over_limit) == "13s = 12s + 1s" and late.new_breaches == 1
+}
+
+test "a breach that begins just as the window does is new" {
+  report = list_one(sparse, 18, 40, 8s)
+  expect outline(report.breaches[0]) == "18s to 31s, peak 21s, 13s = 12s + 1s"
+  expect report.new_breaches == 2
+}
+
+test "an empty window has no breach, even in the middle of one" {
+  report = list_one(sparse, 20, 20, 8s)
+  expect report.breaches.is_empty() and report.new_breaches == 0
+}
+
+test "an update that leaves the age at the limit doesn't end a breach" {
+  // The one at 17s is overtaken, and the age only reaches the limit again as the window ends.
+  report = list_one([(0, 0), (5, 15), (2, 17), (18, 20)], 0, 28, 10s)
+  expect outlines(report) == ["10s to 20s, peak 15s, 10s = 3s + 7s"]
+}
+
+test "with a limit of zero, all the known time is one breach" {
+  report = list_one([(2, 2), (5, 5)], 0, 9, 0s)
+  expect outlines(report) == ["2s to 9s, peak 4s, 7s = 7s + 0s"] and report.unknown == 2s
+}
+
+test "a query is refused as it is for measuring" {
+  history = history_of([("feed", 2, 2), ("feed", 5, 5)])
+  expect history.list_breaches(["feed"], at(0), at(9), each(-1s, -1us)) fails :negative_limit
+  expect history.list_breaches(["feed"], at(9), at(0), each(0s, -1s)) fails :ends_before_start
+  expect history.list_breaches([], at(each(0, 10)), at(9), each(0s, -1s)) fails :no_inputs
+}
+
+test "the longest window and the longest limit there are don't overflow" {
+  first = try Moment.checked_from_micros(-(1 << 59))
+  last = try Moment.checked_from_micros(1 << 59)
+  longest = last - first
+  var history = History.new()
+  history.record("feed", first, first)
+
+  [whole] = history.list_breaches(["feed"], first, last, 0s).breaches else panic("not one breach")
+  expect whole.length.total == longest and whole.peak == longest and not whole.is_carried_in
+  expect history.list_breaches(["feed"], first, last, longest - 1us).over_limit.total == 1us
+  expect history.list_breaches(["feed"], first, last, longest).breaches.is_empty()
+
+  history.record("feed", at(0), at(0))
+  expect history.list_breaches(["feed"], first, last, longest - 1us).breaches.is_empty()
+}
