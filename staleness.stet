@@ -20,6 +20,7 @@ pub type Age = report.Age
 pub type AccumulatedAge = report.AccumulatedAge
 pub type BreachReport = report.BreachReport
 pub type Breach = report.Breach
+pub type Charge = report.Charge
 pub type TimeOver = report.TimeOver
 
 // An update can't arrive before it's created, so the two clocks must disagree. Accepting it would

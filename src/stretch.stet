@@ -37,6 +37,17 @@ pub fn Stretches.time_in(self, window: Window) -> Duration {
   total
 }
 
+// Returns the positions of the stretches that hold any of some inner ones, once each.
+pub fn Stretches.holding(self, inner: Stretches) -> List<Int> {
+  var positions = List<Int>()
+  for stretch in inner.list {
+    position = @first_ending_after(stretch.start)
+    if positions.last() != position { positions.push(position) }
+  }
+
+  positions
+}
+
 fn Stretches.first_ending_after(self, moment: Moment) -> Int {
   @list.partition_point(stretch => stretch.end <= moment)
 }

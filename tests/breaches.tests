@@ -1,5 +1,5 @@
 // Lists of breaches that were worked out by hand.
-import staleness { Breach, BreachReport, History, TimeOver }
+import staleness { Breach, BreachReport, Charge, History, TimeOver }
 
 fn at(seconds: Int) -> Moment { Moment.from_seconds(seconds) }
 
@@ -20,10 +20,15 @@ fn sum(time: TimeOver) -> Text { "{time.total} = {time.production} + {time.deliv
 
 fn outline(breach: Breach) -> Text {
   times = "{breach.start - at(0)} to {breach.end - at(0)}"
-  "{times}, peak {breach.peak}, {sum(breach.length)}{if breach.is_carried_in { ", carried in" } else { "" }}"
+  note = if breach.is_carried_in { ", carried in" } else { "" }
+  "{times}, peak {breach.peak}, {sum(breach.length)}{note}"
 }
 
 fn outlines(report: BreachReport) -> List<Text> { report.breaches.map(breach => outline(breach)) }
+
+fn charged(inputs: [Charge]) -> List<Text> {
+  inputs.map(input => "{input.name}: {sum(input.over_limit)}")
+}
 
 const sparse: List<(Int, Int)> = [(0, 1), (10, 12), (30, 31)]
 
@@ -35,7 +40,7 @@ test "each breach is listed in order, with its peak and the two parts of its len
     "38s to 40s, peak 10s, 2s = 2s + 0s",
   ]
   expect sum(report.over_limit) == "19s = 16s + 3s"
-  expect report.new_breaches == 3 and report.unknown == 1s
+  expect report.new_breaches == 3 and report.unknown == 1s and report.culprit == "feed"
 }
 
 test "a breach that's cut in two is new in the first window, and carried into the second" {
@@ -58,7 +63,7 @@ test "a breach that begins just as the window does is new" {
 
 test "an empty window has no breach, even in the middle of one" {
   report = list_one(sparse, 20, 20, 8s)
-  expect report.breaches.is_empty() and report.new_breaches == 0
+  expect report.breaches.is_empty() and report.new_breaches == 0 and report.culprit is none
 }
 
 test "an update that leaves the age at the limit doesn't end a breach" {
@@ -93,4 +98,80 @@ test "the longest window and the longest limit there are don't overflow" {
 
   history.record("feed", at(0), at(0))
   expect history.list_breaches(["feed"], first, last, longest - 1us).breaches.is_empty()
+}
+
+// Stock is sent once a minute. Prices are sent every second, but an hour of them never arrives.
+fn day_with_outage(records_lost_updates: Bool) -> History {
+  var history = History.new()
+  for second in 0..86_400 {
+    if second % 60 == 0 { history.record("stock", at(second), at(second) + 50ms) }
+    if second < 36_000 or second > 39_599 {
+      history.record("prices", at(second), at(second) + 200ms)
+    } else if records_lost_updates {
+      history.record_undelivered("prices", at(second))
+    }
+  }
+
+  history
+}
+
+test "the culprit is the input with the outage, though another is most to blame" {
+  history = day_with_outage(records_lost_updates: true)
+  report = history.list_breaches(["stock", "prices"], at(0), at(86_400), 120s)
+  expect outlines(report) == ["36119s to 39600.2s, peak 3601.2s, 3481.2s = 0s + 3481.2s"]
+  expect charged(report.breaches[0].inputs) == ["prices: 3481.2s = 0s + 3481.2s"]
+  expect charged(report.inputs) == ["stock: 0s = 0s + 0s", "prices: 3481.2s = 0s + 3481.2s"]
+  expect report.breaches[0].culprit == "prices" and report.culprit == "prices"
+  expect history.measure(["stock", "prices"], at(0), at(86_400), 120s).most_to_blame == "stock"
+}
+
+test "an outage looks like slow production if the lost updates aren't recorded" {
+  history = day_with_outage(records_lost_updates: false)
+  report = history.list_breaches(["stock", "prices"], at(0), at(86_400), 120s)
+  expect outlines(report) == ["36119s to 39600.2s, peak 3601.2s, 3481.2s = 3481s + 200ms"]
+}
+
+test "an input counts whether or not it's the oldest, and a tie goes to the first named" {
+  history = history_of([
+    ("a", 0, 0),
+    ("a", 14, 16),
+    ("a", 22, 23),
+    ("b", 3, 3),
+    ("b", 12, 19),
+    ("b", 20, 21),
+  ])
+  report = history.list_breaches(["b", "a", "b"], at(0), at(30), 10s)
+  expect outlines(report) == ["10s to 19s, peak 16s, 9s = 4s + 5s"] and report.unknown == 3s
+  expect charged(report.breaches[0].inputs) == ["b: 6s = 0s + 6s", "a: 6s = 4s + 2s"]
+  expect report.inputs == report.breaches[0].inputs
+  expect report.breaches[0].culprit == "b" and report.culprit == "b"
+
+  reversed = history.list_breaches(["a", "b"], at(0), at(30), 10s)
+  expect reversed.breaches[0].culprit == "a" and reversed.culprit == "a"
+}
+
+test "an input that goes over the limit twice in one breach is listed once, with both times" {
+  // "a" is over from 10s to 14s and from 24s to 28s, and "b" bridges the gap.
+  history = history_of([("a", 0, 0), ("a", 14, 14), ("a", 28, 28), ("b", 3, 3), ("b", 25, 25)])
+  report = history.list_breaches(["a", "b"], at(0), at(30), 10s)
+  expect outlines(report) == ["10s to 28s, peak 22s, 18s = 18s + 0s"]
+  expect charged(report.breaches[0].inputs) == ["a: 8s = 8s + 0s", "b: 12s = 12s + 0s"]
+  expect report.breaches[0].culprit == "b"
+}
+
+test "nothing is charged while the view is unknown, and a breach that starts after that is new" {
+  start = each(0, 20)
+  report = history_of([("a", 0, 0), ("b", 1, 20)]).list_breaches(["a", "b"], at(start), at(25), 10s)
+  expect outlines(report) == ["20s to 25s, peak 25s, 5s = 5s + 0s"]
+  expect report.unknown == at(20) - at(start) and report.new_breaches == 1
+  expect charged(report.inputs) == ["a: 5s = 5s + 0s", "b: 5s = 5s + 0s"]
+  expect report.breaches[0].inputs == report.inputs
+  expect report.breaches[0].culprit == "a" and report.culprit == "a"
+}
+
+test "a silent input leaves the whole window unknown, with no breach and no culprit" {
+  report =
+    history_of([("a", 0, 0), ("b", 1, 20)]).list_breaches(["a", "silent"], at(0), at(25), 10s)
+  expect report.unknown == 25s and report.breaches.is_empty() and report.culprit is none
+  expect charged(report.inputs) == ["a: 0s = 0s + 0s", "silent: 0s = 0s + 0s"]
 }
