@@ -1,6 +1,8 @@
 // Compares the package with a slow model, which looks at every update in every microsecond.
 import random
-import staleness { AccumulatedAge, Age, History, Report, SourceReport }
+import staleness {
+  AccumulatedAge, Age, Breach, BreachReport, Charge, History, Report, SourceReport, TimeOver,
+}
 
 // Times are in microseconds. The ranges are small so that ties are common.
 type Name = a | b | c | d | e
@@ -230,6 +232,132 @@ fn amounts(report: Report) -> List<Int> {
   var all = times + totals
   for source in report.sources {
     all.extend([source.unknown.micros(), source.blamed.micros(), source.received, source.wasted])
+  }
+
+  all
+}
+
+// Whether the oldest of some inputs is over the limit in the middle of a microsecond.
+fn is_over(events: [Event], inputs: [Name], tick: Int, limit: Ticks) -> Bool {
+  view_age(events, inputs, tick) is some(age) and F64(age) + 0.5 > F64(limit)
+}
+
+fn modeled_time(events: [Event], inputs: [Name], ticks: [Int], limit: Ticks) -> TimeOver {
+  undelayed = events.map(event => Event { ..event, delay: 0 })
+  over = ticks.filter(tick => is_over(events, inputs, tick, limit))
+  TimeOver {
+    total: over.size * 1us,
+    production: over.count(tick => is_over(undelayed, inputs, tick, limit)) * 1us,
+    delivery: over.count(tick => not is_over(undelayed, inputs, tick, limit)) * 1us,
+  }
+}
+
+fn modeled_charges(events: [Event], query: Query, ticks: [Int]) -> List<Charge> {
+  query.distinct_inputs().map(input => Charge {
+    name: input.name,
+    over_limit: modeled_time(events, [input], ticks, query.limit),
+  })
+}
+
+fn modeled_culprit(charges: [Charge]) -> Text? {
+  charges.first_where(
+    one => charges.all(other => other.over_limit.total <= one.over_limit.total)
+  )?.name
+}
+
+fn modeled_breach(events: [Event], query: Query, ticks: [Int]) -> Breach {
+  inputs = modeled_charges(events, query, ticks).filter(charge => charge.over_limit.total > 0s)
+  oldest = ticks.filter_map(tick => view_age(events, query.inputs, tick)).max() else panic("no age")
+  Breach {
+    start: at(ticks[0]),
+    end: at(ticks[0] + ticks.size),
+    peak: (oldest + 1) * 1us,
+    length: modeled_time(events, query.inputs, ticks, query.limit),
+    is_carried_in: ticks[0] == query.start
+      and is_over(events, query.inputs, query.start - 1, query.limit),
+    culprit: modeled_culprit(inputs) else panic("no input is over the limit"),
+    inputs,
+  }
+}
+
+fn modeled_breaches(events: [Event], query: Query) -> BreachReport {
+  over = query.ticks().filter(tick => is_over(events, query.inputs, tick, query.limit))
+  var runs = List<List<Int>>()
+  for tick in over {
+    if over.has(tick - 1) { runs[runs.size - 1].push(tick) } else { runs.push([tick]) }
+  }
+
+  breaches = runs.map(ticks => modeled_breach(events, query, ticks))
+  inputs = modeled_charges(events, query, over)
+  BreachReport {
+    breaches,
+    unknown: query.ticks().count(tick => view_age(events, query.inputs, tick) is none) * 1us,
+    over_limit: modeled_time(events, query.inputs, over, query.limit),
+    new_breaches: over.count(tick => not is_over(events, query.inputs, tick - 1, query.limit)),
+    inputs,
+    culprit: if over.is_empty() { none } else { modeled_culprit(inputs) },
+  }
+}
+
+fn listed(events: [Event], query: Query) -> BreachReport {
+  names = query.inputs.map(input => input.name)
+  end = at(query.start + query.length)
+  history_of(events).list_breaches(names, at(query.start), end, query.limit * 1us)
+}
+
+test "a list of breaches is the same as the model's" (events: List<Event>, query: Query) {
+  expect listed(events, query) == modeled_breaches(events, query)
+}
+
+test "the breaches of busy histories agree with the model, and with measuring" {
+  var rng = random.new(2), with_several = 0
+  for _ in 0..3000 {
+    events = busy_events(edit rng)
+    query = any_query(edit rng)
+    report = listed(events, query)
+    expect report == modeled_breaches(events, query)
+    expect report.breaches.sum(breach => breach.length.total.micros())
+      == measured(events, query).over_limit.micros()
+    if report.breaches.size > 1 { with_several += 1 }
+  }
+
+  // Otherwise this would say little about which breach an input's time goes to.
+  expect with_several >= 100
+}
+
+test "the order of recording changes no breach" (seed: u64) {
+  var rng = random.new(seed)
+  var events = busy_events(edit rng)
+  query = any_query(edit rng)
+  report = listed(events, query)
+  rng.shuffle(edit events)
+  expect listed(events, query) == report
+}
+
+test "wherever a window is cut, its parts' times over the limit and new breaches add up" (
+  seed: u64,
+) {
+  var rng = random.new(seed)
+  events = busy_events(edit rng)
+  query = any_query(edit rng)
+  history = history_of(events)
+  names = query.inputs.map(input => input.name)
+  start = at(query.start)
+  end = at(query.start + query.length)
+  limit = query.limit * 1us
+  whole = breach_amounts(history.list_breaches(names, start, end, limit))
+  for cut in 0..=query.length {
+    early = breach_amounts(history.list_breaches(names, start, start + cut * 1us, limit))
+    late = breach_amounts(history.list_breaches(names, start + cut * 1us, end, limit))
+    for i, amount in whole { expect early[i] + late[i] == amount }
+  }
+}
+
+// Every time and count that's given for the whole window.
+fn breach_amounts(report: BreachReport) -> List<Int> {
+  var all: List<Int> = [report.unknown.micros(), report.new_breaches]
+  for time in [report.over_limit] + report.inputs.map(input => input.over_limit) {
+    all.extend([time.total.micros(), time.production.micros(), time.delivery.micros()])
   }
 
   all
