@@ -6,6 +6,7 @@ pub module
 must not panic
 must terminate
 
+import ./src/breach_meaning
 import ./src/breaches { list_breaches }
 import ./src/meaning
 import ./src/measure { measure }
@@ -130,6 +131,19 @@ pub fn History.list_breaches(
   end: Moment,
   limit: Duration,
 ) -> BreachReport fails InvalidQuery {
+  claim fails == (inputs.is_empty() or end < start or limit < 0s)
+  claim (fails :no_inputs) == inputs.is_empty()
+  claim (fails :ends_before_start) == (not inputs.is_empty() and end < start)
+  claim (fails :negative_limit) == (not inputs.is_empty() and start <= end and limit < 0s)
+
+  claim if succeeds {
+    breach_meaning.is_right(result, @inputs(inputs), Window { start, end }, limit)
+  }
+
+  claim if succeeds {
+    meaning.lists_in_order(result.inputs.map(input => input.name), inputs)
+  }
+
   check_query(inputs, start, end, limit)
   list_breaches(@inputs(inputs), Window { start, end }, limit)
 }
@@ -143,6 +157,7 @@ fn check_query(inputs: [Str], start: Moment, end: Moment, limit: Duration) fails
 // This and `source` are internal so that proved.stet can use them. The package's users can't.
 internal fn History.inputs(self, names: [Str]) -> List<Input> {
   claim meaning.lists_in_order(result.map(input => input.name), names)
+  claim result.is_empty() == names.is_empty()
   claim every input in result { identical(input.source, @source(input.name)) }
 
   Set.of(names).keys().map(name => Input { name, source: @source(name) })

@@ -1,41 +1,31 @@
 // Turns recorded updates into a list of the times at which a view was over its limit.
+part lemmas/breaches
+
+import ./breach_meaning {
+  are_charges, are_the_breaches, charged_inputs, describes_breach, has_right_totals, is_breached,
+  is_breached_instantly, is_charge, is_charged, is_charged_instantly, is_culprit, is_ever_charged,
+  is_peak, is_view_time,
+}
+import ./meaning { is_over, newest, no_update, shown, shown_instantly }
 import ./report { Breach, BreachReport, Charge, TimeOver }
 import ./source { Input }
-import ./stretch { Stretches }
+import ./stretch { Stretch, Stretches }
 import ./timeline { Timeline }
 import ./window { Window }
 
 pub fn list_breaches(inputs: [Input], window: Window, limit: Duration) -> BreachReport {
-  require not inputs.is_empty()
+  require not inputs.is_empty(), limit >= 0s
+  claim are_the_breaches(result.breaches, inputs, window, limit)
+  claim every breach in result.breaches { describes_breach(breach, inputs, window, limit) }
+  claim has_right_totals(result, inputs, window, limit)
 
-  timelines = inputs.map(input => Timeline.of(input.source.delivered, window))
-  oldest = Timeline.oldest_of(timelines)
+  view = View.of(inputs, window, limit)
+  breaches = view.breaches()
+  totals = List.filled_by(inputs.size, i => view.charge(i, window))
+  proof window_has_a_charge_if_breached(totals, breaches, inputs, window, limit)
 
-  // Nothing is over the limit while the view is unknown, even if instant delivery would end that.
-  known = oldest.known_part(window)
-  instant = inputs.map(input => Timeline.of(input.source.instant, known))
-  view = Overage.of(oldest, Timeline.oldest_of(instant), limit, known)
-  own = List.filled_by(inputs.size, i => Overage.of(timelines[i], instant[i], limit, known))
-
-  was_over = oldest.is_over_just_before(window.start, limit)
-  involved = involved_inputs(view.actual, own)
-  breaches = List.filled_by(involved.size, b => {
-    stretch = view.actual.list[b]
-    charges = involved[b].map(i => charge(inputs[i], own[i], stretch.window()))
-    Breach {
-      start: stretch.start,
-      end: stretch.end,
-      peak: stretch.peak,
-      length: view.time_in(stretch.window()),
-      is_carried_in: was_over and stretch.start == window.start,
-      culprit: culprit(charges) else panic("a view is only over its limit when an input is"),
-      inputs: charges,
-    }
-  })
-
-  totals = List.filled_by(inputs.size, i => charge(inputs[i], own[i], window))
   BreachReport {
-    unknown: known.start - window.start,
+    unknown: view.unknown,
     over_limit: view.time_in(window),
     new_breaches: breaches.count(breach => not breach.is_carried_in),
     breaches,
@@ -44,23 +34,157 @@ pub fn list_breaches(inputs: [Input], window: Window, limit: Duration) -> Breach
   }
 }
 
+// When a view and each of its inputs were over the limit, in one window.
+type View {
+  inputs: [Input],
+  window: Window,
+  limit: Duration,
+  unknown: Duration,
+  was_over_before: Bool,
+  overage: Overage,
+  own: List<Overage>,
+}
+  claim @unknown.micros() == @window.ticks().count(tick => shown(@inputs, tick) == no_update)
+  claim if @window.start < @window.end {
+    @was_over_before == is_breached(@inputs, @window.start.micros() - 1, @limit)
+  }
+  claim @overage.is_of_view(@inputs, @window, @limit)
+  claim are_of_inputs(@own, @inputs, @window, @limit)
+  claim every stretch in @overage.actual.list { stretch_is_right(stretch, @inputs, @window) }
+
+fn View.of(inputs: [Input], window: Window, limit: Duration) -> View {
+  require not inputs.is_empty(), limit >= 0s
+  claim identical(result.inputs, inputs) and result.window == window and result.limit == limit
+
+  timelines = inputs.map(input => Timeline.of(input.source.delivered, window))
+  oldest = Timeline.oldest_of(timelines)
+  prove every tick in window.start.micros() - 1..window.end.micros() {
+    if window.start < window.end { oldest.at(tick) == shown(inputs, tick) }
+  } by {
+    oldest_is_shown(oldest, timelines, inputs, tick)
+  }
+
+  // Nothing is over the limit while the view is unknown, even if instant delivery would end that.
+  known = oldest.known_part(window)
+  instant = inputs.map(input => Timeline.of(input.source.instant, known))
+  oldest_instant = Timeline.oldest_of(instant)
+  prove is_known_part(known, inputs, window)
+  prove every tick in known.start.micros()..known.end.micros() {
+    oldest_instant.at(tick) == shown_instantly(inputs, tick)
+  } by {
+    oldest_is_shown_instantly(oldest_instant, instant, inputs, tick)
+  }
+
+  overage = Overage.of(oldest, oldest_instant, limit, known)
+  own = List.filled_by(inputs.size, i => Overage.of(timelines[i], instant[i], limit, known))
+  proof view_overage_is_right(overage, oldest, oldest_instant, known, inputs, window, limit)
+  prove every i in 0..inputs.size { own[i].is_of_input(inputs[i], inputs, window, limit) } by {
+    own_overage_is_right(own[i], timelines[i], instant[i], known, inputs[i], inputs, window, limit)
+  }
+
+  proof unknown_ticks_are(inputs, window, known)
+
+  View {
+    inputs,
+    window,
+    limit,
+    unknown: known.start - window.start,
+    was_over_before: oldest.is_over_just_before(window.start, limit),
+    overage,
+    own,
+  }
+}
+
+fn View.breaches(self) -> List<Breach> {
+  claim are_the_breaches(result, @inputs, @window, @limit)
+  claim every breach in result { describes_breach(breach, @inputs, @window, @limit) }
+
+  proof view_contains_inputs(@overage, @own, @inputs, @window, @limit)
+  involved = involved_inputs(@overage.actual, @own)
+  breaches = List.filled_by(involved.size, b => @breach(@overage.actual.list[b], involved[b]))
+  proof stretches_are_the_breaches(breaches, @overage, @inputs, @window, @limit)
+  breaches
+}
+
 // For each breach, the positions of the inputs that were over the limit during it. Each input looks
 // up its own breaches, since trying every input in every breach would cost their product.
 fn involved_inputs(breaches: Stretches, own: [Overage]) -> List<List<Int>> {
+  proved require every overage in own { breaches.contains(overage.actual) }
+  claim result.size == breaches.list.size
+  claim every b in 0..result.size { result[b] == involved_in(breaches.list[b], own, own.size) }
+
   var involved = List.filled(breaches.list.size, List<Int>())
   for i, overage in own {
-    for b in breaches.holding(overage.actual) { involved[b].push(i) }
+    invariant involved.size == breaches.list.size
+    invariant every b in 0..involved.size { involved[b] == involved_in(breaches.list[b], own, i) }
+
+    positions = breaches.holding(overage.actual)
+    prove every b in 0..involved.size { positions.has(b) == is_involved(breaches.list[b], own, i) }
+    for index, position in positions {
+      invariant involved.size == breaches.list.size
+      invariant every b in 0..involved.size {
+        involved[b]
+          == involved_in(breaches.list[b], own, i)
+            + if positions[..index].has(b) { [i] } else { [] }
+      }
+
+      involved[position].push(i)
+    }
   }
 
   involved
 }
 
-fn charge(input: Input, own: Overage, window: Window) -> Charge {
-  Charge { name: input.name, over_limit: own.time_in(window) }
+fn View.breach(self, stretch: Stretch, involved: [Int]) -> Breach {
+  proved require @overage.actual.list.has(stretch)
+  proved require involved == involved_in(stretch, @own, @own.size)
+  claim result.start == stretch.start and result.end == stretch.end
+  claim describes_breach(result, @inputs, @window, @limit)
+
+  piece = stretch.window()
+  proof involved_are_charged(stretch, @own, @inputs, @window, @limit)
+  charges = involved.map(i => @charge(i, piece))
+  prove are_charges(charges, @inputs, piece.ticks(), @limit)
+  prove every tick in piece.ticks() {
+    @overage.actual.has_tick(tick) and is_breached(@inputs, tick, @limit)
+  }
+
+  proof breach_has_a_charge(charges, @inputs, piece.ticks(), stretch.start.micros(), @limit)
+
+  Breach {
+    start: stretch.start,
+    end: stretch.end,
+    peak: stretch.peak,
+    length: @time_in(piece),
+    is_carried_in: @was_over_before and stretch.start == @window.start,
+    culprit: culprit(charges) else panic("a view is only over its limit when an input is"),
+    inputs: charges,
+  }
+}
+
+fn View.time_in(self, piece: Window) -> TimeOver {
+  proved require is_inside(piece, @window)
+  claim is_view_time(result, @inputs, piece.ticks(), @limit) by {
+    view_time_is_right(result, @overage, piece, @inputs, @window, @limit)
+  }
+
+  @overage.time_in(piece)
+}
+
+fn View.charge(self, position: Int, piece: Window) -> Charge {
+  proved require 0 <= position < @inputs.size, is_inside(piece, @window)
+  claim is_charge(result, @inputs[position], @inputs, piece.ticks(), @limit) by {
+    charge_is_right(result, @own, position, piece, @inputs, @window, @limit)
+  }
+
+  Charge { name: @inputs[position].name, over_limit: @own[position].time_in(piece) }
 }
 
 fn culprit(charges: [Charge]) -> Text? {
-  worst = try charges.max_by(each => each.over_limit.total)
+  claim (result is none) == every charge in charges { charge.over_limit.total <= 0s }
+  claim if result is some(name) { is_culprit(name, charges) }
+
+  worst = try charges.max_by(charge => charge.over_limit.total)
   if worst.over_limit.total > 0s { worst.name } else { none }
 }
 
@@ -68,6 +192,9 @@ fn culprit(charges: [Charge]) -> Text? {
 type Overage { actual: Stretches, instant: Stretches }
 
 fn Overage.of(actual: Timeline, instant: Timeline, limit: Duration, known: Window) -> Overage {
+  require limit >= 0s
+  claim result.follows(actual, instant, limit, known)
+
   Overage {
     actual: actual.stretches_over(limit, known),
     instant: instant.stretches_over(limit, known),
@@ -75,6 +202,8 @@ fn Overage.of(actual: Timeline, instant: Timeline, limit: Duration, known: Windo
 }
 
 fn Overage.time_in(self, window: Window) -> TimeOver {
+  claim @has_time(result, window)
+
   total = @actual.time_in(window)
   production = @instant.time_in(window)
   TimeOver { total, production, delivery: total - production }

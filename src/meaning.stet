@@ -49,6 +49,12 @@ pub spec fn shown_instantly(inputs: [Input], tick: Int) -> Int {
   earliest(inputs.map(input => newest(input.source.instant, tick)))
 }
 
+// Whether an update that was created at one tick is over the limit during another. An age that
+// starts a tick at the limit is over it for the rest of that tick.
+pub spec fn is_over(created: Int, tick: Int, limit: Duration) -> Bool {
+  created != no_update and tick - created >= limit.micros()
+}
+
 pub spec fn known_ticks(inputs: [Input], window: Window) -> [Int] {
   window.ticks().filter(tick => shown(inputs, tick) != no_update)
 }
@@ -106,7 +112,7 @@ pub spec fn adds_up(report: Report, window: Window) -> Bool {
     }
 }
 
-spec fn is_split(whole: Int, first: Int, second: Int) -> Bool {
+pub spec fn is_split(whole: Int, first: Int, second: Int) -> Bool {
   first >= 0 and second >= 0 and first + second == whole
 }
 

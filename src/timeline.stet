@@ -1,7 +1,7 @@
 // Works out which update was the freshest at each moment.
 part lemmas/timeline
 
-import ./meaning { newest, no_update }
+import ./meaning { is_over, newest, no_update }
 import ./span { Span, ages_in, are_in_order, shows }
 import ./stretch { Stretch, Stretches }
 import ./window { Window }
@@ -230,15 +230,52 @@ pub spec fn Timeline.rising_ticks(self, start: Int, end: Int) -> Int {
   range_list(start, end).count(tick => @at(tick) > @at(tick - 1))
 }
 
+// Whether a stretch's peak is the highest age that this timeline reaches in it.
+pub spec fn Timeline.has_peak_of(self, stretch: Stretch) -> Bool {
+  (every tick in stretch.start.micros()..stretch.end.micros() {
+    tick - @at(tick) < stretch.peak.micros()
+  })
+    and any tick in stretch.start.micros()..stretch.end.micros() {
+      tick - @at(tick) == stretch.peak.micros() - 1
+    }
+}
+
 // Returns the times in the window at which the age is over the limit.
 pub fn Timeline.stretches_over(self, limit: Duration, window: Window) -> Stretches {
+  require limit >= 0s
+  claim every tick: Int {
+    result.has_tick(tick) == (window.has_tick(tick) and is_over(@at(tick), tick, limit))
+  }
+
+  claim every stretch in result.list { window.start <= stretch.start and stretch.end <= window.end }
+  claim every stretch in result.list { @has_peak_of(stretch) }
+
   var stretches = Stretches.new()
   for index, step in @steps {
+    invariant every tick: Int {
+      stretches.has_tick(tick)
+        == (window.start.micros() <= tick < @start_of(index, window).micros()
+          and is_over(@at(tick), tick, limit))
+    }
+
+    invariant every stretch in stretches.list {
+      window.start <= stretch.start and stretch.end <= @start_of(index, window)
+    }
+
+    invariant every stretch in stretches.list { @has_peak_of(stretch) }
+
+    prove every tick in @start_of(index, window).micros()..@start_of(index + 1, window).micros() {
+      @at(tick) == step.created.micros()
+    }
+
     // A limit that would be reached after the last Moment is clamped to it, and so starts nothing.
     start = max(@start_of(index, window), step.created + limit)
     end = @start_of(index + 1, window)
     if start < end {
-      stretches.add(Stretch { start, end, peak: end - step.created })
+      next = Stretch { start, end, peak: end - step.created }
+      prove @at(end.micros() - 1) == step.created.micros()
+      prove @has_peak_of(next)
+      stretches.add(next)
     }
   }
 
@@ -247,6 +284,8 @@ pub fn Timeline.stretches_over(self, limit: Duration, window: Window) -> Stretch
 
 // Whether there was an age in the microsecond before a moment, and it was over the limit.
 pub fn Timeline.is_over_just_before(self, moment: Moment, limit: Duration) -> Bool {
+  claim result == is_over(@at(moment.micros() - 1), moment.micros() - 1, limit)
+
   freshest = @steps.last_where(step => step.arrived < moment) else return false
   moment - freshest.created > limit
 }
