@@ -1,5 +1,6 @@
 // Laws about several calls, each stated on the real `record` and `measure`. This file is only here
 // for its proofs, and the package's users can't import it.
+import ./src/breach_laws
 import ./src/comparison { are_equally_fresh, shifts_only_to_delivery, wastes_more }
 import ./src/meaning
 import ./src/timeline { Update }
@@ -188,6 +189,39 @@ pub proof fn adjacent_windows_add_up(
       and history.measure(names, late.start, late.end, limit) returns second {
     window = Window { start: early.start, end: late.end }
     comparison.reports_join(whole, first, second, history.inputs(names), window, early, late, limit)
+  }
+}
+
+// The breaches' lengths add up to the time over the limit that measuring gives.
+pub proof fn breaches_agree_with_measuring(
+  history: History,
+  names: [Str],
+  window: Window,
+  limit: Duration,
+) {
+  claim if history.list_breaches(names, window.start, window.end, limit) returns listed {
+    breach_laws.agrees_with(listed, history.measure(names, window.start, window.end, limit))
+  }
+
+  if history.list_breaches(names, window.start, window.end, limit) returns listed
+      and history.measure(names, window.start, window.end, limit) returns measured {
+    breach_laws.right_reports_agree(listed, measured, history.inputs(names), window, limit)
+  }
+}
+
+// No list of breaches contradicts itself, as by a breach in unknown time or under the limit.
+pub proof fn every_list_of_breaches_is_consistent(
+  history: History,
+  names: [Str],
+  window: Window,
+  limit: Duration,
+) {
+  claim if history.list_breaches(names, window.start, window.end, limit) returns report {
+    breach_laws.is_consistent(report, window, limit)
+  }
+
+  if history.list_breaches(names, window.start, window.end, limit) returns report {
+    breach_laws.right_list_is_consistent(report, history.inputs(names), window, limit)
   }
 }
 

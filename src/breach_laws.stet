@@ -1,0 +1,49 @@
+// What follows from a list of breaches being right. The laws in proved.stet are stated in these
+// terms.
+part lemmas/breach_lengths, lemmas/breach_consistency
+
+import ./breach_meaning {
+  are_the_breaches, charged_inputs, describes_breach, is_breached, is_breached_instantly, is_charge,
+  is_charged, is_charged_instantly, is_ever_charged, is_right, is_view_time, ticks_of,
+}
+import ./meaning { actual_ages, has_right_ages, newest, no_update, shown, shown_instantly }
+import ./report { Breach, BreachReport, Charge, Report, TimeOver }
+import ./source { Input }
+import ./window { Window }
+
+// Listing and measuring tell the same story.
+pub spec fn agrees_with(listed: BreachReport, measured: Report) -> Bool {
+  listed.unknown == measured.unknown
+    and listed.over_limit.total == measured.over_limit
+    and listed.breaches.sum(breach => breach.length.total.micros()) == measured.over_limit.micros()
+}
+
+// What a reader of a list of breaches takes for granted. This uses none of the definitions in
+// breach_meaning.stet, and no helper of the code's, so it doesn't share their mistakes.
+pub spec fn is_consistent(report: BreachReport, window: Window, limit: Duration) -> Bool {
+  has_sound_parts(report.over_limit)
+    and (every input in report.inputs { is_within(input.over_limit, report.over_limit) })
+    and every breach in report.breaches {
+      window.start + report.unknown <= breach.start and is_sound_breach(breach, limit)
+    }
+}
+
+spec fn is_sound_breach(breach: Breach, limit: Duration) -> Bool {
+  breach.peak > limit
+    and has_sound_parts(breach.length)
+    and (any input in breach.inputs { input.name == breach.culprit })
+    and every input in breach.inputs {
+      input.over_limit.total > 0s and is_within(input.over_limit, breach.length)
+    }
+}
+
+// An input is never over the limit for longer than its view, with instant delivery or without.
+spec fn is_within(input: TimeOver, view: TimeOver) -> Bool {
+  has_sound_parts(input) and input.total <= view.total and input.production <= view.production
+}
+
+spec fn has_sound_parts(time: TimeOver) -> Bool {
+  time.production >= 0s
+    and time.delivery >= 0s
+    and time.production.micros() + time.delivery.micros() == time.total.micros()
+}
