@@ -225,6 +225,29 @@ pub proof fn every_list_of_breaches_is_consistent(
   }
 }
 
+// Cutting a window loses no time over the limit, and counts no breach as new twice.
+pub proof fn breaches_of_adjacent_windows_add_up(
+  history: History,
+  names: [Str],
+  early: Window,
+  late: Window,
+  limit: Duration,
+) {
+  require early.end == late.start
+  claim if history.list_breaches(names, early.start, late.end, limit) returns whole {
+    first = history.list_breaches(names, early.start, early.end, limit)
+    second = history.list_breaches(names, late.start, late.end, limit)
+    breach_laws.is_sum(whole, first, second)
+  }
+
+  if history.list_breaches(names, early.start, late.end, limit) returns whole
+      and history.list_breaches(names, early.start, early.end, limit) returns first
+      and history.list_breaches(names, late.start, late.end, limit) returns second {
+    window = Window { start: early.start, end: late.end }
+    breach_laws.lists_join(whole, first, second, history.inputs(names), window, early, late, limit)
+  }
+}
+
 // A claim can't make a call that edits a history, so these make it on a copy.
 fn with_update(take history: History, source: Str, update: Update) -> History {
   history.record(source, update.created, update.arrived)

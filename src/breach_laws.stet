@@ -1,11 +1,12 @@
 // What follows from a list of breaches being right. The laws in proved.stet are stated in these
 // terms.
-part lemmas/breach_lengths, lemmas/breach_consistency
+part lemmas/breach_lengths, lemmas/breach_consistency, lemmas/breach_joining
 
 import ./breach_meaning {
   are_the_breaches, charged_inputs, describes_breach, is_breached, is_breached_instantly, is_charge,
   is_charged, is_charged_instantly, is_ever_charged, is_right, is_view_time, ticks_of,
 }
+import ./comparison
 import ./meaning { actual_ages, has_right_ages, newest, no_update, shown, shown_instantly }
 import ./report { Breach, BreachReport, Charge, Report, TimeOver }
 import ./source { Input }
@@ -46,4 +47,26 @@ spec fn has_sound_parts(time: TimeOver) -> Bool {
   time.production >= 0s
     and time.delivery >= 0s
     and time.production.micros() + time.delivery.micros() == time.total.micros()
+}
+
+// Every time of the whole, and its number of new breaches, is the sum of the parts'.
+pub spec fn is_sum(whole: BreachReport, first: BreachReport, second: BreachReport) -> Bool {
+  whole.unknown.micros() == first.unknown.micros() + second.unknown.micros()
+    and whole.new_breaches == first.new_breaches + second.new_breaches
+    and is_time_sum(whole.over_limit, first.over_limit, second.over_limit)
+    and whole.inputs.size == first.inputs.size
+    and whole.inputs.size == second.inputs.size
+    and every i, input in whole.inputs { is_charge_sum(input, first.inputs[i], second.inputs[i]) }
+}
+
+spec fn is_charge_sum(whole: Charge, first: Charge, second: Charge) -> Bool {
+  whole.name == first.name
+    and whole.name == second.name
+    and is_time_sum(whole.over_limit, first.over_limit, second.over_limit)
+}
+
+spec fn is_time_sum(whole: TimeOver, first: TimeOver, second: TimeOver) -> Bool {
+  whole.total.micros() == first.total.micros() + second.total.micros()
+    and whole.production.micros() == first.production.micros() + second.production.micros()
+    and whole.delivery.micros() == first.delivery.micros() + second.delivery.micros()
 }
