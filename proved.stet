@@ -248,6 +248,33 @@ pub proof fn breaches_of_adjacent_windows_add_up(
   }
 }
 
+// The same calls in any order give the same list of breaches, in every field.
+pub proof fn order_of_recording_changes_no_breach(
+  calls: [Call],
+  reordered: [Call],
+  names: [Str],
+  window: Window,
+  limit: Duration,
+) {
+  require is_permutation(calls, reordered)
+  claim if history_after(calls)
+      .list_breaches(names, window.start, window.end, limit) returns report {
+    history_after(reordered).list_breaches(names, window.start, window.end, limit) == report
+  }
+
+  a = history_after(calls)
+  b = history_after(reordered)
+  prove every name: Text { comparison.is_reordering(a.source(name), b.source(name)) } by {
+    comparison.reordered_parts(calls, reordered, call => call.delivered(name))
+    comparison.reordered_parts(calls, reordered, call => call.instant(name))
+  }
+
+  if a.list_breaches(names, window.start, window.end, limit) returns first
+      and b.list_breaches(names, window.start, window.end, limit) returns second {
+    breach_laws.same_list(first, second, a.inputs(names), b.inputs(names), window, limit)
+  }
+}
+
 // A claim can't make a call that edits a history, so these make it on a copy.
 fn with_update(take history: History, source: Str, update: Update) -> History {
   history.record(source, update.created, update.arrived)

@@ -1,10 +1,14 @@
 // What follows from a list of breaches being right. The laws in proved.stet are stated in these
 // terms.
-part lemmas/breach_lengths, lemmas/breach_consistency, lemmas/breach_joining
+part lemmas/breach_lengths
+part lemmas/breach_consistency
+part lemmas/breach_joining
+part lemmas/breach_reordering
 
 import ./breach_meaning {
-  are_the_breaches, charged_inputs, describes_breach, is_breached, is_breached_instantly, is_charge,
-  is_charged, is_charged_instantly, is_ever_charged, is_right, is_view_time, ticks_of,
+  are_charges, are_the_breaches, charged_inputs, describes_breach, has_right_totals, is_breached,
+  is_breached_instantly, is_charge, is_charged, is_charged_instantly, is_culprit, is_ever_charged,
+  is_right, is_view_time, ticks_of,
 }
 import ./comparison
 import ./meaning { actual_ages, has_right_ages, newest, no_update, shown, shown_instantly }

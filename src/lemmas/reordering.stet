@@ -38,7 +38,7 @@ pub spec fn is_reordering(a: Source, b: Source) -> Bool {
   is_permutation(a.delivered, b.delivered) and is_permutation(a.instant, b.instant)
 }
 
-proof fn same_newest(a: [Update], b: [Update]) {
+pub proof fn same_newest(a: [Update], b: [Update]) {
   require is_permutation(a, b)
   claim every tick: Int { newest(a, tick) == newest(b, tick) }
 }
