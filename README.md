@@ -44,8 +44,8 @@ most to blame: stock
 ```
 
 Your `stet release` proves some of the package's claims again, which can take half a minute the
-first time. Stet refuses `must not panic` in a program that calls `measure`, so write
-`must only panic explicitly` there. The function that makes the call can still say
+first time. Stet refuses `must not panic` in a program that calls `measure` or `list_breaches`, so
+write `must only panic explicitly` there. The function that makes the call can still say
 `claim never panics except ["deep recursion"]`.
 
 [demo/main.stet](demo/main.stet) measures an hour of a dashboard, with an outage and with updates
@@ -59,6 +59,7 @@ that overtake each other. Build and run it with `stet run demo/main.stet`.
 | `record(source, created, arrived)` | Adds an update, in any order. It fails with `ArrivedBeforeCreated` if `arrived` is before `created`, so correct any known clock skew first. |
 | `record_undelivered(source, created)` | Adds an update that was lost or is still on its way. If you leave these out, their gaps look like slow production. If it arrives later, `record` it too. |
 | `measure(inputs, start, end, limit)` | Reports on a view of the named sources, from `start` up to but not including `end`. It fails with `InvalidQuery` if there are no inputs, `end` is before `start`, or the limit is negative. |
+| `list_breaches(inputs, start, end, limit)` | Lists [each time that the view was over the limit](#breaches), and its cause. It takes the same query as `measure`, and fails in the same way. |
 
 A view is only as fresh as its oldest input. To measure one source, name only that one, and for a
 view made of other views, name all of their sources. A name that was never recorded is a source that
@@ -67,9 +68,9 @@ hasn't sent anything yet.
 **If you measure as updates come in, end the window at least your longest delay ago.** An update
 that's still on its way looks like one that was never sent, so a slow link shows up as slow
 production. With an update every second that takes 30s to arrive, the last 10s show 25s of
-production, where the true share is 0.5s. Only the two shares are affected, and they're settled once
-you've recorded every update that was created before `end`. A sender can use `record_undelivered`
-instead of waiting.
+production, where the true share is 0.5s. Only the split between production and delivery is
+affected, in either call, and it's settled once you've recorded every update that was created before
+`end`. A sender can use `record_undelivered` instead of waiting.
 
 ## The report
 
@@ -86,14 +87,99 @@ instead of waiting.
 
 An update is wasted if it doesn't make its source fresher: it's no newer than one already received,
 or it arrives together with a newer one. Its creation still counts as production, so recording it
-can move age from `production` to `delivery`. Inputs that are equally old are each blamed in full, so
-blame can add up to more than the known time.
+can move age from `production` to `delivery`. Inputs that are equally old are each blamed in full,
+so blame can add up to more than the known time.
 
-A history keeps every update, at 32 bytes each, plus about 200 bytes for each source. `measure` scans
-all of its inputs' updates, and sorts those in the window, using about 100 bytes for each. A window
-of a million updates from a thousand sources takes about a quarter of a second. A short window still
-pays for the whole scan, so a chart's cost grows with the square of its length: with an update every
-second, measuring each minute takes 0.2s for a day, and 8s for a week.
+A history keeps every update, at 32 bytes each, plus about 200 bytes for each source. `measure`
+scans all of its inputs' updates, and sorts those in the window, using about 100 bytes for each. A
+window of a million updates from a thousand sources takes about a quarter of a second. A short
+window still pays for the whole scan, so a chart's cost grows with the square of its length: with an
+update every second, measuring each minute takes 0.2s for a day, and 8s for a week.
+
+## Breaches
+
+`list_breaches` says when a view was too old, how often, and why.
+
+```stet
+import local/staleness { History }
+
+fn main() {
+  start = Moment.from_seconds(1_800_000_000)
+
+  // Stock is sent every 20s. Prices are sent every second, but a minute of them is lost.
+  var history = History.new()
+  for second in 0..300 {
+    created = start + second * 1s
+    if second % 20 == 0 { history.record("stock", created, arrived: created) }
+    if 100 <= second < 160 {
+      history.record_undelivered("prices", created)
+    } else {
+      history.record("prices", created, arrived: created + 1s)
+    }
+  }
+
+  view = ["stock", "prices"]
+  report = history.list_breaches(view, start, end: start + 5m, limit: 30s)
+  Console.print("new breaches: {report.new_breaches}, unknown for {report.unknown}")
+  for breach in report.breaches {
+    Console.print("{breach.start - start} to {breach.end - start}, peak {breach.peak}")
+    for input in breach.inputs {
+      time = input.over_limit
+      Console.print("  {input.name}: production {time.production}, delivery {time.delivery}")
+    }
+  }
+
+  if report.culprit is some(name) { Console.print("culprit: {name}") }
+  measured = history.measure(view, start, end: start + 5m, limit: 30s)
+  if measured.most_to_blame is some(name) { Console.print("most to blame: {name}") }
+}
+```
+
+```text
+new breaches: 1, unknown for 1s
+129s to 161s, peak 62s
+  prices: production 0s, delivery 32s
+culprit: prices
+most to blame: stock
+```
+
+**The culprit isn't always the one that's most to blame.** Blame counts the time for which an input
+was the oldest, even under the limit, so it goes to stock, which is usually a little older. The
+culprit is the input whose own age was over the limit for longest, whether or not it was the oldest.
+Look at blame to lower the average age, and at the culprit to stop the breaches.
+
+A breach is an unbroken stretch of known time in which the view is over the limit. It starts when
+the age reaches the limit, or if it's over already, when the window starts or the view becomes
+known. It ends when an update brings the age below the limit, or with the window. An update that
+leaves the age exactly at the limit doesn't end it.
+
+Each time over the limit is a `TimeOver`. Its `total` is the sum of `production`, which would be
+over the limit even if every update arrived the instant it was created, and `delivery`, which is the
+rest.
+
+| Field of a `Breach` | Meaning |
+|-|-|
+| `start`, `end`, `peak` | When it was, and the highest age in it. |
+| `length` | Its length, as a `TimeOver`. |
+| `is_carried_in` | Whether it starts with the window, and the view was known and over the limit in the microsecond before. |
+| `inputs` | A `Charge` for each input whose own age was over the limit during it, in the order first named. That has the input's `name`, and its own time `over_limit`. |
+| `culprit` | The one with the most of that time, or of several, the first that you named. |
+
+| Field of a `BreachReport` | Meaning |
+|-|-|
+| `breaches` | The breaches, in order of time. |
+| `unknown` | The time before every input's first update had arrived. No input is charged for it, so check it before you take no breaches for good news. |
+| `over_limit` | The time in all the breaches, as a `TimeOver`. |
+| `new_breaches` | The number that weren't carried in. Add this up across windows, since a breach that spans two is listed in both. |
+| `inputs` | A `Charge` for every input, even one with no time over the limit, in the order first named. |
+| `culprit` | The input with the most time in all the breaches, with ties as above. It's none if there's no breach. |
+
+Inputs can be over the limit together, so their times can add up to more than the view's.
+
+`list_breaches` scans and sorts what `measure` does, and then does a few binary searches for each
+breach and for each input that's listed in one. For a million updates from a thousand sources, it
+takes no longer than `measure` if there are few breaches. If every update ends a breach, it takes
+about three times as long, and 360 MB.
 
 ## What's proved, and what's tested
 
@@ -131,6 +217,24 @@ history, view and window, it's proved that:
 - Cut a window anywhere, and its two parts add up to the whole in every time, total and count, for
   the view and for each source. The whole's peak is the higher of theirs.
 
+[src/breach_meaning.stet](src/breach_meaning.stet) defines a list of breaches in the same way. For
+every call of `list_breaches`, it's proved that:
+
+- It's refused exactly when `measure` is, for the same reason. It ends, and doesn't panic.
+- Every microsecond over the limit is in exactly one breach, and no other is in any. The breaches are
+  in order, none is empty, and no two touch.
+- Every field of each breach and of the report is what the tables above say. An input's time for the
+  window is stated as all its time over the limit while the view is known. That this is the sum of
+  its times in the breaches is only tested.
+- Production and delivery add up exactly to each time over the limit, and neither is negative.
+- The breaches' lengths add up exactly to the time over the limit that `measure` gives, and the two
+  calls give the same unknown time.
+- No breach starts in the unknown time, and each has a peak above the limit and lists its culprit. No
+  input has more time over the limit than its view does, in total or as production.
+- Cut a window anywhere, and its two parts add up to the whole in the unknown time, the number of new
+  breaches, and the view's and each input's time over the limit, with both of its parts.
+- The same `record` and `record_undelivered` calls, in any order, give the same answer in every field.
+
 Where the proofs stop:
 
 - They don't rule out running out of memory, or a call made when the stack is already nearly full.
@@ -139,13 +243,13 @@ Where the proofs stop:
   creation.
 - They show that the code follows the definitions, and not that those are the ones you want.
   [NOTES.md](NOTES.md) has the readings of the spec that were chosen.
-- Averages and `most_to_blame` don't add up across windows. Work them out from the added totals and
-  times. The law is proved for one cut, and more follow by cutting again.
+- Averages, `most_to_blame` and `culprit` don't add up across windows. Work them out from the added
+  totals and times. The law is proved for one cut, and more follow by cutting again.
 
 Only tested: `square_seconds()`, the message of `ArrivedBeforeCreated`, the three of `InvalidQuery`,
-and that an update created at or after `end` changes nothing in a report. The tests also compare
-whole reports with an independent slow model, and run a million updates from up to a million
-sources. That would show a quadratic step, but no test holds the package to the time and memory
-figures above. None of the rules is left to a check at run time.
-[test/importer.sh](test/importer.sh) releases the example above from a separate project, and then a
-program whose own claims rely on the package's.
+and that an update created at or after `end` changes nothing in what `measure` reports. The tests
+also compare whole reports and lists of breaches with an independent slow model, run a million
+updates from up to a million sources, and list a million breaches. That would show a quadratic step,
+but no test holds the package to the time and memory figures above. None of the rules is left to a
+check at run time. [test/importer.sh](test/importer.sh) releases the examples above from a separate
+project, and then a program whose own claims rely on the package's.

@@ -7,25 +7,33 @@ package=$PWD
 scratch=$(mktemp -d)
 trap 'rm -rf "$scratch"' EXIT
 
-# Prints the README's block of code in this language.
-readme_block() { sed -n "/^\`\`\`$1\$/,/^\`\`\`\$/p" "$package/README.md" | sed '1d;$d'; }
+# Prints one of the README's blocks of code, given its language and its number among those.
+readme_block() {
+  awk -v fence="\`\`\`$1" -v wanted="$2" '
+    $0 == "```" { inside = 0 }
+    inside { print }
+    $0 == fence { inside = ++seen == wanted }
+  ' "$package/README.md"
+}
 
 stet new "$scratch/user" tool empty
 cd "$scratch/user"
 stet add "$package" local/staleness
 
-# The README's example can be released, and prints what the README says.
-readme_block stet > src/main.stet
-stet release
-out/main > "$scratch/printed"
-readme_block text | diff - "$scratch/printed"
+# The README's examples can be released, and print what the README says.
+for example in 1 2; do
+  readme_block stet $example > src/main.stet
+  stet release
+  out/main > "$scratch/printed"
+  readme_block text $example | diff - "$scratch/printed"
+done
 
 # A program only proves again what it relies on, so this one relies on every call.
 cat > src/main.stet <<'END'
 must only panic explicitly
 must terminate
 
-import local/staleness { History, Report }
+import local/staleness { BreachReport, History, Report }
 
 fn report_after(
   take history: History,
@@ -56,11 +64,33 @@ fn report_after(
   history.measure(inputs, created, end, limit)
 }
 
+fn breaches_in(
+  history: History,
+  inputs: [Str],
+  start: Moment,
+  end: Moment,
+  limit: Duration,
+) -> BreachReport {
+  claim never panics except ["deep recursion"]
+  claim fails == (inputs.is_empty() or end < start or limit < 0s)
+  claim if succeeds { (result.culprit is none) == result.breaches.is_empty() }
+  claim if succeeds { every name in inputs { result.inputs.map(input => input.name).has(name) } }
+  claim if succeeds {
+    every breach in result.breaches {
+      start <= breach.start < breach.end <= end
+        and breach.length.production + breach.length.delivery == breach.end - breach.start
+    }
+  }
+
+  history.list_breaches(inputs, start, end, limit)
+}
+
 fn main() {
   start = Moment.epoch()
   report = report_after(History.new(), "feed", start, start + 1s, ["feed"], start + 3s, 1s)
-  Console.print("{report.total.square_seconds()}")
+  listed = breaches_in(History.new(), ["feed"], start, start + 3s, 1s)
+  Console.print("{report.total.square_seconds()} {listed.unknown}")
 }
 END
 stet release
-test "$(out/main)" = 4
+test "$(out/main)" = "4 3s"
