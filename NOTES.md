@@ -23,7 +23,8 @@ None.
 10. Every moment over the limit lies in exactly one breach, and no other moment lies in any. No
     breach is empty, and no two touch. Their lengths add up exactly to the time over the limit that
     measuring gives.
-11. Production and delivery add up exactly to each time over the limit, and neither is ever negative.
+11. Production and delivery add up exactly to each time over the limit, and neither is ever
+    negative.
 12. The culprit is the input whose own age was over the limit for longest, whether or not it was the
     oldest. On a tie, it's the first named.
 

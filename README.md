@@ -221,8 +221,8 @@ history, view and window, it's proved that:
 every call of `list_breaches`, it's proved that:
 
 - It's refused exactly when `measure` is, for the same reason. It ends, and doesn't panic.
-- Every microsecond over the limit is in exactly one breach, and no other is in any. The breaches are
-  in order, none is empty, and no two touch.
+- Every microsecond over the limit is in exactly one breach, and no other is in any. The breaches
+  are in order, none is empty, and no two touch.
 - Every field of each breach and of the report is what the tables above say. An input's time for the
   window is stated as all its time over the limit while the view is known. That this is the sum of
   its times in the breaches is only tested.
@@ -231,9 +231,10 @@ every call of `list_breaches`, it's proved that:
   calls give the same unknown time.
 - No breach starts in the unknown time, and each has a peak above the limit and lists its culprit. No
   input has more time over the limit than its view does, in total or as production.
-- Cut a window anywhere, and its two parts add up to the whole in the unknown time, the number of new
-  breaches, and the view's and each input's time over the limit, with both of its parts.
-- The same `record` and `record_undelivered` calls, in any order, give the same answer in every field.
+- Cut a window anywhere, and its two parts add up to the whole in the unknown time, the number of
+  new breaches, and the view's and each input's time over the limit, with both of its parts.
+- The same `record` and `record_undelivered` calls, in any order, give the same answer in every
+  field.
 
 Where the proofs stop:
 

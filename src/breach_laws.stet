@@ -11,7 +11,7 @@ import ./breach_meaning {
   is_right, is_view_time, ticks_of,
 }
 import ./comparison
-import ./meaning { actual_ages, has_right_ages, newest, no_update, shown, shown_instantly }
+import ./meaning { newest, no_update, shown, shown_instantly }
 import ./report { Breach, BreachReport, Charge, Report, TimeOver }
 import ./source { Input }
 import ./window { Window }

@@ -68,7 +68,6 @@ fn View.of(inputs: [Input], window: Window, limit: Duration) -> View {
   known = oldest.known_part(window)
   instant = inputs.map(input => Timeline.of(input.source.instant, known))
   oldest_instant = Timeline.oldest_of(instant)
-  prove is_known_part(known, inputs, window)
   prove every tick in known.start.micros()..known.end.micros() {
     oldest_instant.at(tick) == shown_instantly(inputs, tick)
   } by {
@@ -78,10 +77,7 @@ fn View.of(inputs: [Input], window: Window, limit: Duration) -> View {
   overage = Overage.of(oldest, oldest_instant, limit, known)
   own = List.filled_by(inputs.size, i => Overage.of(timelines[i], instant[i], limit, known))
   proof view_overage_is_right(overage, oldest, oldest_instant, known, inputs, window, limit)
-  prove every i in 0..inputs.size { own[i].is_of_input(inputs[i], inputs, window, limit) } by {
-    own_overage_is_right(own[i], timelines[i], instant[i], known, inputs[i], inputs, window, limit)
-  }
-
+  prove every i in 0..inputs.size { own[i].is_of_input(inputs[i], inputs, window, limit) }
   proof unknown_ticks_are(inputs, window, known)
 
   View {
@@ -101,9 +97,7 @@ fn View.breaches(self) -> List<Breach> {
 
   proof view_contains_inputs(@overage, @own, @inputs, @window, @limit)
   involved = involved_inputs(@overage.actual, @own)
-  breaches = List.filled_by(involved.size, b => @breach(@overage.actual.list[b], involved[b]))
-  proof stretches_are_the_breaches(breaches, @overage, @inputs, @window, @limit)
-  breaches
+  List.filled_by(involved.size, b => @breach(@overage.actual.list[b], involved[b]))
 }
 
 // For each breach, the positions of the inputs that were over the limit during it. Each input looks
@@ -115,13 +109,10 @@ fn involved_inputs(breaches: Stretches, own: [Overage]) -> List<List<Int>> {
 
   var involved = List.filled(breaches.list.size, List<Int>())
   for i, overage in own {
-    invariant involved.size == breaches.list.size
     invariant every b in 0..involved.size { involved[b] == involved_in(breaches.list[b], own, i) }
 
     positions = breaches.holding(overage.actual)
-    prove every b in 0..involved.size { positions.has(b) == is_involved(breaches.list[b], own, i) }
     for index, position in positions {
-      invariant involved.size == breaches.list.size
       invariant every b in 0..involved.size {
         involved[b]
           == involved_in(breaches.list[b], own, i)

@@ -82,22 +82,17 @@ pub fn Stretches.holding(self, inner: Stretches) -> List<Int> {
       0 <= position < @list.size and index > 0 and @list[position].start < inner.list[index - 1].end
     }
 
-    invariant every j in 0..positions.size {
-      every i in 0..j { positions[i] < positions[j] }
-    }
-
     invariant every position, outer in @list {
       positions.has(position) == any seen in inner.list[..index] { outer.overlaps(seen) }
     }
 
     position = @first_ending_after(stretch.start)
     prove inner.has_tick(stretch.start.micros())
-    prove position < @list.size and @list[position].has_tick(stretch.start.micros())
     prove if stretch.has_tick(@list[position].end.micros()) {
       inner.has_tick(@list[position].end.micros())
     }
 
-    prove not @has_tick(@list[position].end.micros())
+    // The tick after an outer stretch is in none, so an inner one can't reach into the next.
     prove stretch.end <= @list[position].end
     if positions.last() != position { positions.push(position) }
   }

@@ -17,7 +17,6 @@ pub proof fn right_list_is_consistent(
   prove every breach in report.breaches {
     window.start + report.unknown <= breach.start and is_sound_breach(breach, limit)
   } by {
-    prove is_breached(inputs, breach.start.micros(), limit)
     unknown_time_comes_first(inputs, window, breach.start.micros())
     right_breach_is_sound(breach, inputs, window, limit)
   }
@@ -32,16 +31,11 @@ proof fn unknown_time_comes_first(inputs: [Input], window: Window, known: Int) {
   prove every tick in known..window.end.micros() { shown(inputs, tick) != no_update } by {
     view_stays_known(inputs, known, tick)
   }
-
-  prove range_list(known, window.end.micros()).count(tick => shown(inputs, tick) == no_update) == 0
 }
 
 proof fn view_stays_known(inputs: [Input], known: Int, later: Int) {
   require known <= later, shown(inputs, known) != no_update
   claim shown(inputs, later) != no_update
-
-  prove every i in 0..inputs.size { newest(inputs[i].source.delivered, known) != no_update }
-  prove every i in 0..inputs.size { newest(inputs[i].source.delivered, later) != no_update }
 }
 
 proof fn right_breach_is_sound(breach: Breach, inputs: [Input], window: Window, limit: Duration) {
@@ -53,7 +47,6 @@ proof fn right_breach_is_sound(breach: Breach, inputs: [Input], window: Window, 
   prove every k, input in breach.inputs {
     input.over_limit.total > 0s and is_within(input.over_limit, breach.length)
   } by {
-    prove is_ever_charged(inputs, charged[k], ticks_of(breach), limit)
     charge_is_within(input, breach.length, inputs, charged[k], ticks_of(breach), limit)
   }
 }
@@ -78,7 +71,5 @@ proof fn charge_is_within(
       }
   } by {
     meaning.instant_is_no_older(inputs, tick)
-    prove shown(inputs, tick) <= newest(inputs[i].source.delivered, tick)
-    prove shown_instantly(inputs, tick) <= newest(inputs[i].source.instant, tick)
   }
 }

@@ -20,8 +20,8 @@ pub proof fn lists_join(
   }
 
   new_breaches_are_onsets(whole, inputs, window, limit)
-  new_breaches_are_onsets(first, inputs, early, limit)
-  new_breaches_are_onsets(second, inputs, late, limit)
+  new_breaches_are_onsets(first, inputs, early, limit)  // Each part counts its own onsets,
+  new_breaches_are_onsets(second, inputs, late, limit)  // and so the counts add up.
   counts_join(inputs, early.ticks(), late.ticks(), limit)
   view_times_join(
     whole.over_limit,
@@ -32,20 +32,6 @@ pub proof fn lists_join(
     late.ticks(),
     limit,
   )
-  prove every i, input in whole.inputs {
-    is_charge_sum(input, first.inputs[i], second.inputs[i])
-  } by {
-    charges_join(
-      input,
-      first.inputs[i],
-      second.inputs[i],
-      inputs[i],
-      inputs,
-      early.ticks(),
-      late.ticks(),
-      limit,
-    )
-  }
 }
 
 // Whether the view goes over the limit at this tick. Unlike a breach, that's the same in any
@@ -66,12 +52,6 @@ proof fn new_breaches_are_onsets(
 ) {
   require is_right(report, inputs, window, limit)
   claim report.new_breaches == onsets(inputs, window.ticks(), limit)
-
-  prove every b, breach in report.breaches {
-    breach.is_carried_in == not is_onset(inputs, breach.start.micros(), limit)
-  } by {
-    breach_starts_at_onset(report.breaches, b, inputs, window, limit)
-  }
 
   count_same(
     report.breaches,
@@ -109,12 +89,10 @@ proof fn onsets_start_breaches(
   if breaches.last() is some(last) {
     spec start = last.start.micros()
     earlier = Window { start: window.start, end: last.start }
-    without_last_breach(breaches, inputs, window, limit)
     onsets_start_breaches(breaches[..breaches.size - 1], inputs, earlier, limit)
     range_list_join(window.start.micros(), start, window.end.micros())
     range_list_join(start, start + 1, window.end.micros())
     prove onsets(inputs, range_list(start + 1, window.end.micros()), limit) == 0
-    prove range_list(start, start + 1) == [start]
   }
 }
 
@@ -138,20 +116,4 @@ proof fn view_times_join(
   require is_view_time(whole, inputs, early + late, limit)
   require is_view_time(first, inputs, early, limit), is_view_time(second, inputs, late, limit)
   claim is_time_sum(whole, first, second)
-}
-
-proof fn charges_join(
-  whole: Charge,
-  first: Charge,
-  second: Charge,
-  input: Input,
-  inputs: [Input],
-  early: [Int],
-  late: [Int],
-  limit: Duration,
-) {
-  require is_charge(whole, input, inputs, early + late, limit)
-  require is_charge(first, input, inputs, early, limit),
-    is_charge(second, input, inputs, late, limit)
-  claim is_charge_sum(whole, first, second)
 }

@@ -16,12 +16,6 @@ pub proof fn right_reports_agree(
   prove every breach in listed.breaches {
     breach.length.total.micros() == breach.end.micros() - breach.start.micros()
   }
-
-  sum_same(
-    listed.breaches,
-    breach => breach.length.total.micros(),
-    breach => breach.end.micros() - breach.start.micros(),
-  )
 }
 
 proof fn same_counts(inputs: [Input], ticks: [Int], limit: Duration) {
@@ -45,9 +39,6 @@ proof fn lengths_add_up(breaches: [Breach], inputs: [Input], window: Window, lim
     range_list_join(window.start.micros(), last.start.micros(), window.end.micros())
     range_list_join(last.start.micros(), last.end.micros(), window.end.micros())
     prove ticks_of(last).count(tick => is_breached(inputs, tick, limit)) == ticks_of(last).size
-    prove range_list(last.end.micros(), window.end.micros())
-        .count(tick => is_breached(inputs, tick, limit))
-      == 0
   }
 }
 

@@ -18,13 +18,11 @@ pub proof fn same_list(
   claim first == second
 
   reordered_inputs_are_alike(a, b)
-  prove are_the_breaches(second.breaches, a, window, limit)
   same_bounds(first.breaches, second.breaches, a, window, limit)
   prove every k in 0..first.breaches.size { first.breaches[k] == second.breaches[k] } by {
     same_breach(first.breaches[k], second.breaches[k], a, b, window, limit)
   }
 
-  prove first.breaches == second.breaches
   same_totals(first, second, a, b, window, limit)
 }
 
@@ -51,9 +49,6 @@ proof fn reordered_inputs_are_alike(a: [Input], b: [Input]) {
   prove every i in 0..a.size {
     comparison.have_same_newest(a[i].source.delivered, b[i].source.delivered)
       and comparison.have_same_newest(a[i].source.instant, b[i].source.instant)
-  } by {
-    comparison.same_newest(a[i].source.delivered, b[i].source.delivered)
-    comparison.same_newest(a[i].source.instant, b[i].source.instant)
   }
 
   prove every tick: Int { shown(a, tick) == shown(b, tick) } by {
@@ -86,16 +81,10 @@ proof fn same_bounds(
   if first.last() is some(last) { prove is_breached(inputs, last.start.micros(), limit) }
   if second.last() is some(last) { prove is_breached(inputs, last.start.micros(), limit) }
   if first.last() is some(last) and second.last() is some(other) {
-    without_last_breach(first, inputs, window, limit)
-    without_last_breach(second, inputs, window, limit)
     breach_starts_at_onset(first, first.size - 1, inputs, window, limit)
     breach_starts_at_onset(second, second.size - 1, inputs, window, limit)
-    prove last.start == other.start
     prove is_breached(inputs, last.end.micros() - 1, limit)
       and is_breached(inputs, other.end.micros() - 1, limit)
-    prove if last.end < window.end { not is_breached(inputs, last.end.micros(), limit) }
-    prove if other.end < window.end { not is_breached(inputs, other.end.micros(), limit) }
-    prove last.end == other.end
     earlier = Window { start: window.start, end: last.start }
     same_bounds(first[..first.size - 1], second[..second.size - 1], inputs, earlier, limit)
   }
@@ -115,11 +104,9 @@ proof fn same_breach(
   claim first == second
 
   piece = Window { start: first.start, end: first.end }
-  prove first.peak == second.peak
 
   same_view_time(first.length, second.length, a, b, piece, limit)
   same_charges(first.inputs, second.inputs, a, b, piece, limit)
-  same_culprit(first.culprit, second.culprit, first.inputs, second.inputs)
 }
 
 proof fn same_totals(
@@ -134,17 +121,9 @@ proof fn same_totals(
   require has_right_totals(first, a, window, limit), has_right_totals(second, b, window, limit)
   claim first == second
 
-  prove first.unknown == second.unknown
-  prove first.new_breaches == second.new_breaches
-
   same_view_time(first.over_limit, second.over_limit, a, b, window, limit)
   prove every i in 0..a.size { first.inputs[i] == second.inputs[i] } by {
     same_charge(first.inputs[i], second.inputs[i], a, b, i, window, limit)
-  }
-
-  prove first.inputs == second.inputs
-  if first.culprit is some(name) and second.culprit is some(other) {
-    same_culprit(name, other, first.inputs, second.inputs)
   }
 }
 
@@ -165,11 +144,6 @@ proof fn same_view_time(
   claim first == second
 
   count_same(ticks, tick => is_breached(a, tick, limit), tick => is_breached(b, tick, limit))
-  count_same(
-    ticks,
-    tick => is_breached_instantly(a, tick, limit),
-    tick => is_breached_instantly(b, tick, limit),
-  )
 }
 
 proof fn same_charges(
@@ -200,12 +174,6 @@ proof fn same_charged_inputs(a: [Input], b: [Input], piece: Window, limit: Durat
 
   claim charged_inputs(a, ticks, limit) == charged_inputs(b, ticks, limit)
 
-  prove every i in 0..a.size {
-    is_ever_charged(a, i, ticks, limit) == is_ever_charged(b, i, ticks, limit)
-  } by {
-    same_charged_ticks(a, b, i, piece, limit)
-  }
-
   filter_same(
     range_list(0, a.size),
     i => is_ever_charged(a, i, ticks, limit),
@@ -230,16 +198,6 @@ proof fn same_charge(
   claim first == second
 
   same_charged_ticks(a, b, i, piece, limit)
-  count_same(
-    ticks,
-    tick => is_charged(a[i], a, tick, limit),
-    tick => is_charged(b[i], b, tick, limit),
-  )
-  count_same(
-    ticks,
-    tick => is_charged_instantly(a[i], a, tick, limit),
-    tick => is_charged_instantly(b[i], b, tick, limit),
-  )
 }
 
 proof fn same_charged_ticks(a: [Input], b: [Input], i: Int, piece: Window, limit: Duration) {
@@ -248,9 +206,4 @@ proof fn same_charged_ticks(a: [Input], b: [Input], i: Int, piece: Window, limit
     is_charged(a[i], a, tick, limit) == is_charged(b[i], b, tick, limit)
       and is_charged_instantly(a[i], a, tick, limit) == is_charged_instantly(b[i], b, tick, limit)
   }
-}
-
-proof fn same_culprit(name: Text, other: Text, first: [Charge], second: [Charge]) {
-  require first == second, is_culprit(name, first), is_culprit(other, second)
-  claim name == other
 }

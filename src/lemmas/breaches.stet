@@ -95,23 +95,11 @@ proof fn charge_is_right(
 proof fn charged_instantly_is_charged(inputs: [Input], i: Int, tick: Int, limit: Duration) {
   require 0 <= i < inputs.size, is_charged_instantly(inputs[i], inputs, tick, limit)
   claim is_charged(inputs[i], inputs, tick, limit)
-
-  prove shown(inputs, tick) <= newest(inputs[i].source.delivered, tick)
 }
 
 proof fn breached_when_charged(inputs: [Input], tick: Int, limit: Duration) {
   claim is_breached(inputs, tick, limit)
     == any i in 0..inputs.size { is_charged(inputs[i], inputs, tick, limit) }
-
-  prove every i in 0..inputs.size {
-    shown(inputs, tick) <= newest(inputs[i].source.delivered, tick)
-  }
-
-  prove if not inputs.is_empty() {
-    any i in 0..inputs.size {
-      shown(inputs, tick) == newest(inputs[i].source.delivered, tick)
-    }
-  }
 }
 
 proof fn view_contains_inputs(
@@ -123,14 +111,6 @@ proof fn view_contains_inputs(
 ) {
   require view.is_of_view(inputs, window, limit), are_of_inputs(own, inputs, window, limit)
   claim every overage in own { view.actual.contains(overage.actual) }
-
-  prove every i in 0..own.size { view.actual.contains(own[i].actual) } by {
-    prove every tick: Int {
-      if own[i].actual.has_tick(tick) { view.actual.has_tick(tick) }
-    } by {
-      breached_when_charged(inputs, tick, limit)
-    }
-  }
 }
 
 proof fn involved_are_charged(
@@ -157,7 +137,6 @@ proof fn overlap_is_a_shared_tick(breach: Stretch, inner: Stretches) {
   if inner.list.first_where(stretch => breach.overlaps(stretch)) is some(stretch) {
     spec first = max(breach.start, stretch.start).micros()
     tick_is_listed(breach.window(), first)
-    prove inner.has_tick(first)
   }
 }
 
@@ -174,10 +153,6 @@ proof fn breach_has_a_charge(
   claim any charge in charges { charge.over_limit.total > 0s }
 
   breached_when_charged(inputs, tick, limit)
-  prove any i in 0..inputs.size { is_ever_charged(inputs, i, ticks, limit) }
-  spec charged = charged_inputs(inputs, ticks, limit)
-  prove charged.size > 0
-  prove is_ever_charged(inputs, charged[0], ticks, limit)
   prove charges[0].over_limit.total > 0s
 }
 
@@ -197,15 +172,6 @@ proof fn window_has_a_charge_if_breached(
     tick_is_listed(window, tick)
     prove is_breached(inputs, tick, limit)
     breached_when_charged(inputs, tick, limit)
-    prove every i in 0..inputs.size {
-      if is_charged(inputs[i], inputs, tick, limit) { totals[i].over_limit.total > 0s }
-    }
-  } else {
-    prove every i in 0..inputs.size { totals[i].over_limit.total == 0s } by {
-      prove every tick in window.ticks() { not is_charged(inputs[i], inputs, tick, limit) } by {
-        breached_when_charged(inputs, tick, limit)
-      }
-    }
   }
 }
 
@@ -221,29 +187,6 @@ proof fn unknown_ticks_are(inputs: [Input], window: Window, known: Window) {
     == (known.start - window.start).micros()
 
   meaning.known_ticks_are(inputs, window, known)
-}
-
-proof fn stretches_are_the_breaches(
-  breaches: [Breach],
-  view: Overage,
-  inputs: [Input],
-  window: Window,
-  limit: Duration,
-) {
-  spec stretches = view.actual.list
-
-  require view.is_of_view(inputs, window, limit), breaches.size == stretches.size
-  require every stretch in stretches { window.start <= stretch.start and stretch.end <= window.end }
-  require every b in 0..breaches.size {
-    breaches[b].start == stretches[b].start and breaches[b].end == stretches[b].end
-  }
-
-  claim are_the_breaches(breaches, inputs, window, limit)
-
-  prove every tick in window.start.micros()..window.end.micros() {
-    view.actual.has_tick(tick)
-      == any breach in breaches { breach.start.micros() <= tick < breach.end.micros() }
-  }
 }
 
 proof fn tick_is_listed(window: Window, tick: Int) {
@@ -323,23 +266,4 @@ proof fn view_overage_is_right(
 
   claim view.is_of_view(inputs, window, limit)
   claim every stretch in view.actual.list { stretch_is_right(stretch, inputs, window) }
-}
-
-proof fn own_overage_is_right(
-  own: Overage,
-  actual: Timeline,
-  instant: Timeline,
-  known: Window,
-  input: Input,
-  inputs: [Input],
-  window: Window,
-  limit: Duration,
-) {
-  require is_known_part(known, inputs, window), own.follows(actual, instant, limit, known)
-  require every tick in known.start.micros()..known.end.micros() {
-    actual.at(tick) == newest(input.source.delivered, tick)
-      and instant.at(tick) == newest(input.source.instant, tick)
-  }
-
-  claim own.is_of_input(input, inputs, window, limit)
 }

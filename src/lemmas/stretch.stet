@@ -13,8 +13,6 @@ proof fn next_stretch_adds_its_overlap(stretches: Stretches, index: Int, window:
       + max(min(next.end, window.end).micros() - max(next.start, window.start).micros(), 0)
 
   count_overlap(window.start.micros(), window.end.micros(), next)
-  prove stretches.covered_ticks(index + 1, window)
-    == stretches.covered_ticks(index, window) + window.ticks().count(tick => next.has_tick(tick))
 }
 
 proof fn count_overlap(low: Int, high: Int, stretch: Stretch) {
