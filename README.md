@@ -43,7 +43,7 @@ production 18.428571s, delivery 5s
 most to blame: stock
 ```
 
-Your `stet release` proves some of the package's claims again, which can take half a minute the
+Your `stet release` proves some of the package's claims again, which can take about a minute the
 first time. Stet refuses `must not panic` in a program that calls `measure` or `list_breaches`, so
 write `must only panic explicitly` there. The function that makes the call can still say
 `claim never panics except ["deep recursion"]`.
@@ -252,5 +252,7 @@ and that an update created at or after `end` changes nothing in what `measure` r
 also compare whole reports and lists of breaches with an independent slow model, run a million
 updates from up to a million sources, and list a million breaches. That would show a quadratic step,
 but no test holds the package to the time and memory figures above. None of the rules is left to a
-check at run time. [test/importer.sh](test/importer.sh) releases the examples above from a separate
-project, and then a program whose own claims rely on the package's.
+check at run time. [test/importer.sh](test/importer.sh) releases the first example above from a
+separate project, and then a program whose own claims rely on the package's.
+[slow/importer_of_breaches.sh](slow/importer_of_breaches.sh) does the same for the second example
+and `list_breaches`. Run that one by hand, since `stet test --scripts` doesn't.

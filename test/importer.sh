@@ -20,20 +20,19 @@ stet new "$scratch/user" tool empty
 cd "$scratch/user"
 stet add "$package" local/staleness
 
-# The README's examples can be released, and print what the README says.
-for example in 1 2; do
-  readme_block stet $example > src/main.stet
-  stet release
-  out/main > "$scratch/printed"
-  readme_block text $example | diff - "$scratch/printed"
-done
+# The README's first example can be released, and prints what the README says.
+readme_block stet 1 > src/main.stet
+stet release
+out/main > "$scratch/printed"
+readme_block text 1 | diff - "$scratch/printed"
 
-# A program only proves again what it relies on, so this one relies on every call.
+# A program only proves again what it relies on, so this one relies on recording and
+# measuring. slow/importer_of_breaches.sh does the same for the other call.
 cat > src/main.stet <<'END'
 must only panic explicitly
 must terminate
 
-import local/staleness { BreachReport, History, Report }
+import local/staleness { History, Report }
 
 fn report_after(
   take history: History,
@@ -64,33 +63,11 @@ fn report_after(
   history.measure(inputs, created, end, limit)
 }
 
-fn breaches_in(
-  history: History,
-  inputs: [Str],
-  start: Moment,
-  end: Moment,
-  limit: Duration,
-) -> BreachReport {
-  claim never panics except ["deep recursion"]
-  claim fails == (inputs.is_empty() or end < start or limit < 0s)
-  claim if succeeds { (result.culprit is none) == result.breaches.is_empty() }
-  claim if succeeds { every name in inputs { result.inputs.map(input => input.name).has(name) } }
-  claim if succeeds {
-    every breach in result.breaches {
-      start <= breach.start < breach.end <= end
-        and breach.length.production + breach.length.delivery == breach.end - breach.start
-    }
-  }
-
-  history.list_breaches(inputs, start, end, limit)
-}
-
 fn main() {
   start = Moment.epoch()
   report = report_after(History.new(), "feed", start, start + 1s, ["feed"], start + 3s, 1s)
-  listed = breaches_in(History.new(), ["feed"], start, start + 3s, 1s)
-  Console.print("{report.total.square_seconds()} {listed.unknown}")
+  Console.print("{report.total.square_seconds()}")
 }
 END
 stet release
-test "$(out/main)" = "4 3s"
+test "$(out/main)" = 4
