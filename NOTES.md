@@ -1,7 +1,13 @@
 # Notes
 
 ## Open questions about the spec
-None.
+- Should forgetting drop a source's newest old update too? The ticket says that old updates are
+  forgotten, but a quiet source would then look unknown, and its breach would vanish, against rules
+  1, 4 and 9. So each source keeps its newest old arrival, and its newest creation before the
+  cutoff.
+- Should there be a way to retire a source? For the same reason, no source is ever forgotten. So
+  rule 16 takes a steady load to have a fixed set of names, and a monitor that keeps using new ones
+  grows.
 
 ## Rules that must always hold
 1. The age at each moment is that of the newest update that had arrived by then.
@@ -27,18 +33,28 @@ None.
     negative.
 12. The culprit is the input whose own age was over the limit for longest, whether or not it was the
     oldest. On a tie, it's the first named.
+13. No window that starts before the cutoff is ever answered.
+14. The cutoff never moves back.
+15. Forgetting changes no answer for a window that starts at the cutoff or later, whether its
+    updates were recorded before the call or after it.
+16. A monitor with a steady load, which regularly forgets all but its last few minutes, doesn't keep
+    growing.
 
 ## Other rules
 - Averages are rounded to the nearest microsecond, and a half is rounded up. The delivery average
   takes what's left, so that the two shares add up to the rounded average too.
 - Source names are compared byte for byte, and any text is a name.
 - An empty window is allowed, and has no age and no breach.
-- A query with several faults is refused for the first of these: no inputs, an end before its
-  start, a negative limit. That goes for listing breaches as for measuring.
+- A query with several faults is refused for the first of these: no inputs, an end before its start,
+  a negative limit, a start before the cutoff. That goes for listing breaches as for measuring.
+- An update is old if it arrived before the cutoff, or is undelivered and was created before it.
+- A call to forget with an earlier moment forgets by the latest cutoff. An old update that's
+  recorded after a call is accepted as usual, and may take up memory until the next one.
 - An input that's named twice counts once.
 - Waste is judged for the source alone. An update that freshens its source isn't wasted just because
   another input holds the view back.
 - A breach's peak is the highest age inside the window, even if it was carried in from a higher one.
 - Listing breaches costs about what measuring the same window does, and doesn't grow as inputs times
   breaches when each breach involves few inputs.
-- Each call may scan its inputs' whole history. That cost is accepted, even for many windows.
+- Each query may scan all that its inputs hold. After forgetting, that cost and the history's memory
+  depend on the number of sources and the updates that aren't old, and not on those forgotten.
