@@ -34,7 +34,7 @@ ArrivedBeforeCreated is Shown {
   }
 }
 
-pub type InvalidQuery = no_inputs | ends_before_start | negative_limit
+pub type InvalidQuery = no_inputs | ends_before_start | negative_limit | starts_before_cutoff
 
 InvalidQuery is Shown {
   fn text(self) -> Text {
@@ -42,6 +42,7 @@ InvalidQuery is Shown {
       :no_inputs => "a view needs at least one input"
       :ends_before_start => "the window ends before it starts"
       :negative_limit => "the age limit is negative"
+      :starts_before_cutoff => "the window starts before the history's cutoff"
     }
   }
 }
@@ -49,12 +50,20 @@ InvalidQuery is Shown {
 const silent_source = Source.new()
 
 // The updates of any number of sources, each known by its name.
-pub type History { sources: Map<Text, Source> }
+pub type History {
+  sources: Map<Text, Source>,
+  // The latest moment that `forget_before` has been given, or none if it was never called.
+  pub readonly cutoff: Moment?,
+}
+  // The cutoff never moves back.
+  claim every method {
+    if (old self).cutoff is some(before) { @cutoff is some(after) and before <= after }
+  }
 
 pub fn History.new() -> History {
-  claim result.sources.is_empty()
+  claim result.sources.is_empty() and result.cutoff is none
 
-  History { sources: Map() }
+  History { sources: Map(), cutoff: none }
 }
 
 // Records one update. Updates may be recorded in any order, and a new name starts a new source.
@@ -92,16 +101,27 @@ pub fn History.record_undelivered(edit self, source: Str, created: Moment) {
   @sources.get_or_insert(source, Source.new()).record_creation(created)
 }
 
+// Moves the cutoff forward to this moment, unless it's later already. A window that starts before
+// the cutoff is refused from then on.
+pub fn History.forget_before(edit self, cutoff: Moment) {
+  claim @cutoff == if old @cutoff is some(before) and before > cutoff { before } else { cutoff }
+
+  @cutoff = max(cutoff, @cutoff else cutoff)
+}
+
 // Measures a view that's only as fresh as the oldest of its inputs, from `start` up to but not
 // including `end`. To measure a source by itself, make it the only input.
 pub fn History.measure(self, inputs: [Str], start: Moment, end: Moment, limit: Duration) -> Report
     fails InvalidQuery {
-  claim fails == (inputs.is_empty() or end < start or limit < 0s)
+  spec is_too_early = @cutoff is some(cutoff) and start < cutoff
+  claim fails == (inputs.is_empty() or end < start or limit < 0s or is_too_early)
 
   // A query with several faults is refused for the first of them.
   claim (fails :no_inputs) == inputs.is_empty()
   claim (fails :ends_before_start) == (not inputs.is_empty() and end < start)
   claim (fails :negative_limit) == (not inputs.is_empty() and start <= end and limit < 0s)
+  claim (fails :starts_before_cutoff)
+    == (not inputs.is_empty() and start <= end and limit >= 0s and is_too_early)
 
   claim if succeeds {
     meaning.has_right_ages(result, @inputs(inputs), Window { start, end }, limit)
@@ -118,7 +138,7 @@ pub fn History.measure(self, inputs: [Str], start: Moment, end: Moment, limit: D
 
   claim if succeeds { meaning.is_most_blamed(result.most_to_blame, result.sources) }
 
-  check_query(inputs, start, end, limit)
+  @check_query(inputs, start, end, limit)
   measure(@inputs(inputs), Window { start, end }, limit)
 }
 
@@ -131,10 +151,13 @@ pub fn History.list_breaches(
   end: Moment,
   limit: Duration,
 ) -> BreachReport fails InvalidQuery {
-  claim fails == (inputs.is_empty() or end < start or limit < 0s)
+  spec is_too_early = @cutoff is some(cutoff) and start < cutoff
+  claim fails == (inputs.is_empty() or end < start or limit < 0s or is_too_early)
   claim (fails :no_inputs) == inputs.is_empty()
   claim (fails :ends_before_start) == (not inputs.is_empty() and end < start)
   claim (fails :negative_limit) == (not inputs.is_empty() and start <= end and limit < 0s)
+  claim (fails :starts_before_cutoff)
+    == (not inputs.is_empty() and start <= end and limit >= 0s and is_too_early)
 
   claim if succeeds {
     breach_meaning.is_right(result, @inputs(inputs), Window { start, end }, limit)
@@ -144,14 +167,16 @@ pub fn History.list_breaches(
     meaning.lists_in_order(result.inputs.map(input => input.name), inputs)
   }
 
-  check_query(inputs, start, end, limit)
+  @check_query(inputs, start, end, limit)
   list_breaches(@inputs(inputs), Window { start, end }, limit)
 }
 
-fn check_query(inputs: [Str], start: Moment, end: Moment, limit: Duration) fails InvalidQuery {
+fn History.check_query(self, inputs: [Str], start: Moment, end: Moment, limit: Duration)
+    fails InvalidQuery {
   if inputs.is_empty() { fail :no_inputs }
   if end < start { fail :ends_before_start }
   if limit < 0s { fail :negative_limit }
+  if @cutoff is some(cutoff) and start < cutoff { fail :starts_before_cutoff }
 }
 
 // This and `source` are internal so that proved.stet can use them. The package's users can't.
@@ -167,7 +192,7 @@ internal fn History.inputs(self, names: [Str]) -> List<Input> {
 internal fn History.source(self, name: Str) -> read Source { @sources.get(name) else silent_source }
 
 spec fn History.differs_only_in(self, source: Str, before: History) -> Bool {
-  every name: Text {
+  @cutoff == before.cutoff and every name: Text {
     name == source or identical(@sources.get(name), before.sources.get(name))
   }
 }

@@ -41,7 +41,8 @@ fn breaches_in(
   limit: Duration,
 ) -> BreachReport {
   claim never panics except ["deep recursion"]
-  claim fails == (inputs.is_empty() or end < start or limit < 0s)
+  spec is_too_early = history.cutoff is some(cutoff) and start < cutoff
+  claim fails == (inputs.is_empty() or end < start or limit < 0s or is_too_early)
   claim if succeeds { (result.culprit is none) == result.breaches.is_empty() }
   claim if succeeds { every name in inputs { result.inputs.map(input => input.name).has(name) } }
   claim if succeeds {

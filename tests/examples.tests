@@ -96,6 +96,7 @@ test "a refused query says what's wrong with it" {
   expect "{InvalidQuery.no_inputs}" == "a view needs at least one input"
   expect "{InvalidQuery.ends_before_start}" == "the window ends before it starts"
   expect "{InvalidQuery.negative_limit}" == "the age limit is negative"
+  expect "{InvalidQuery.starts_before_cutoff}" == "the window starts before the history's cutoff"
 }
 
 test "updates that are quick but rare are stale because of production" {

@@ -1,0 +1,97 @@
+// Histories that forget, with answers that were worked out by hand.
+import staleness { ArrivedBeforeCreated, Breach, History, InvalidQuery }
+
+fn at(seconds: Int) -> Moment { Moment.from_seconds(seconds) }
+
+// Each update is (created, arrived), in seconds.
+fn record_feed(edit history: History, updates: [(Int, Int)]) {
+  for (created, arrived) in updates { history.record("feed", at(created), at(arrived)) }
+}
+
+fn feed_after_forgetting(updates: [(Int, Int)], cutoff: Int) -> History {
+  var history = History.new()
+  record_feed(edit history, updates)
+  history.forget_before(at(cutoff))
+  history
+}
+
+fn outline(breach: Breach) -> Text {
+  times = "{breach.start - at(0)} to {breach.end - at(0)}"
+  length = "{breach.length.total} = {breach.length.production} + {breach.length.delivery}"
+  note = if breach.is_carried_in { ", carried in" } else { "" }
+  "{times}, {length}{note}"
+}
+
+fn expect_refusal(
+  history: History,
+  inputs: [Str],
+  start: Int,
+  end: Int,
+  limit: Duration,
+  reason: InvalidQuery,
+) {
+  expect history.measure(inputs, at(start), at(end), limit) fails reason
+  expect history.list_breaches(inputs, at(start), at(end), limit) fails reason
+}
+
+const regular: List<(Int, Int)> = [(0, 1), (10, 12), (20, 21), (30, 31)]
+
+fn expect_regular_answers(history: History) {
+  report = history.measure(["feed"], at(21), at(41), 8s)
+  expect report.unknown == 0s and report.over_limit == 6s
+  expect report.age?.average == 6s and report.age?.peak == 11s
+  expect report.age?.average_production == 5.5s and report.age?.average_delivery == 500ms
+  expect report.sources[0].received == 2 and report.sources[0].wasted == 0
+
+  listed = history.list_breaches(["feed"], at(21), at(41), 8s)
+  expect listed.new_breaches == 2
+  expect listed.breaches.map(outline) == ["28s to 31s, 3s = 2s + 1s", "38s to 41s, 3s = 3s + 0s"]
+}
+
+test "a window after the cutoff is answered" {
+  expect_regular_answers(feed_after_forgetting(regular, 15))
+}
+
+test "a window that starts before the cutoff is refused, even if it's empty" {
+  history = feed_after_forgetting(regular, 15)
+  expect_refusal(history, ["feed"], 14, each(41, 14), 8s, :starts_before_cutoff)
+}
+
+test "a window may start at the cutoff" {
+  history = feed_after_forgetting(regular, 15)
+  expect history.measure(["feed"], at(15), at(15), 8s).age is none
+  expect history.list_breaches(["feed"], at(15), at(15), 8s).breaches.is_empty()
+}
+
+test "the cutoff is the last reason for a refusal" {
+  history = feed_after_forgetting(regular, 15)
+  expect_refusal(history, [], 14, 41, 8s, :no_inputs)
+  expect_refusal(history, ["feed"], 14, 13, 8s, :ends_before_start)
+  expect_refusal(history, ["feed"], 14, 41, -1s, :negative_limit)
+}
+
+test "the cutoff only moves forward" {
+  var history = feed_after_forgetting(regular, 15)
+  history.forget_before(at(5))
+  expect history.cutoff == at(15)
+  expect_refusal(history, ["feed"], 10, 41, 8s, :starts_before_cutoff)
+
+  history.forget_before(at(21))
+  history.forget_before(at(21))
+  expect_refusal(history, ["feed"], 20, 41, 8s, :starts_before_cutoff)
+  expect_regular_answers(history)
+}
+
+test "recording accepts and refuses the same updates after forgetting" {
+  var history = feed_after_forgetting([], 15)
+  record_feed(edit history, [(0, 1), (20, 21), (30, 31)])
+  expect history.record("feed", at(9), at(8)) fails ArrivedBeforeCreated { .. }
+  expect_regular_answers(history)
+}
+
+test "the cutoff holds for a name that was never recorded" {
+  history = feed_after_forgetting(each(regular, []), 15)
+  expect history.measure(["other"], at(21), at(41), 8s).unknown == 20s
+  expect history.list_breaches(["other"], at(21), at(41), 8s).unknown == 20s
+  expect_refusal(history, ["other"], 14, 41, 8s, :starts_before_cutoff)
+}
