@@ -101,12 +101,15 @@ pub fn History.record_undelivered(edit self, source: Str, created: Moment) {
   @sources.get_or_insert(source, Source.new()).record_creation(created)
 }
 
-// Moves the cutoff forward to this moment, unless it's later already. A window that starts before
-// the cutoff is refused from then on.
+// Moves the cutoff forward to this moment, unless it's later already, and forgets the updates from
+// before it. A window that starts before the cutoff is refused from then on, and any other gets the
+// answer that it would have had.
 pub fn History.forget_before(edit self, cutoff: Moment) {
   claim @cutoff == if old @cutoff is some(before) and before > cutoff { before } else { cutoff }
 
-  @cutoff = max(cutoff, @cutoff else cutoff)
+  latest = max(cutoff, @cutoff else cutoff)
+  @cutoff = latest
+  for _, edit source in @sources { source.forget_before(latest) }
 }
 
 // Measures a view that's only as fresh as the oldest of its inputs, from `start` up to but not

@@ -1,5 +1,5 @@
 // What has been recorded about one source.
-import ./timeline { Update }
+import ./timeline { Update, relevant_from }
 
 pub type Source {
   pub readonly delivered: List<Update> = [],
@@ -22,4 +22,17 @@ pub fn Source.record(edit self, update: Update) {
 
 pub fn Source.record_creation(edit self, created: Moment) {
   @instant.push(Update { created, arrived: created })
+}
+
+// The lists are replaced and not edited, so that the room which a burst needed is freed too.
+pub fn Source.forget_before(edit self, cutoff: Moment) {
+  @delivered = relevant_from(@delivered, cutoff)
+  @instant = relevant_from(@instant, cutoff)
+
+  // An update that's kept is kept whole, however long ago it was created.
+  for update in @delivered {
+    if update.created < cutoff {
+      @instant.push(Update { created: update.created, arrived: update.created })
+    }
+  }
 }

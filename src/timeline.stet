@@ -75,6 +75,23 @@ fn relevant_updates(updates: [Update], window: Window) -> List<Update> {
   relevant
 }
 
+// Returns the updates that can matter from the cutoff on. Those are the ones that arrive then or
+// later, and the newest of the rest, which sets the age until a newer one arrives.
+pub fn relevant_from(updates: [Update], cutoff: Moment) -> List<Update> {
+  var relevant = List<Update>()
+  var carried_in: Update? = none
+  for update in updates {
+    if update.arrived >= cutoff {
+      relevant.push(update)
+    } else if update.is_newer_than(carried_in) {
+      carried_in = update
+    }
+  }
+
+  if carried_in is some(update) { relevant.push(update) }
+  relevant
+}
+
 fn Update.is_newer_than(self, other: Update?) -> Bool {
   if other is some(update) { @created > update.created } else { true }
 }

@@ -95,3 +95,43 @@ test "the cutoff holds for a name that was never recorded" {
   expect history.list_breaches(["other"], at(21), at(41), 8s).unknown == 20s
   expect_refusal(history, ["other"], 14, 41, 8s, :starts_before_cutoff)
 }
+
+test "an update that arrives after the cutoff is counted, even if it was created before" {
+  var history = History.new()
+  record_feed(edit history, [(0, 1), (10, 20), (8, 22)])
+  for created in [5, 24] { history.record_undelivered("feed", at(created)) }
+  history.forget_before(at(15))
+
+  report = history.measure(["feed"], at(20), at(30), 12s)
+  expect report.age?.average == 15s and report.age?.peak == 20s
+  expect report.age?.average_production == 6.6s and report.age?.average_delivery == 8.4s
+  expect report.sources[0].received == 2 and report.sources[0].wasted == 1
+
+  listed = history.list_breaches(["feed"], at(20), at(30), 12s)
+  expect listed.new_breaches == 1 and listed.breaches.map(outline) == ["22s to 30s, 8s = 2s + 6s"]
+}
+
+test "a source that went quiet before the cutoff is still stale, and not unknown" {
+  // The newest update isn't the last to arrive.
+  history = feed_after_forgetting([(0, 1), (10, 12), (5, 14)], 100)
+  report = history.measure(["feed"], at(100), at(110), 8s)
+  expect report.unknown == 0s and report.age?.peak == 100s
+
+  listed = history.list_breaches(["feed"], at(100), at(110), 8s)
+  expect listed.new_breaches == 0
+  expect listed.breaches.map(outline) == ["100s to 110s, 10s = 10s + 0s, carried in"]
+}
+
+test "an update that was lost before the cutoff still puts the fault on delivery" {
+  var history = feed_after_forgetting([(0, 1)], 0)
+  history.record_undelivered("feed", at(14))
+  history.forget_before(at(15))
+  expect history.list_breaches(["feed"], at(15), at(25), 8s).breaches.map(outline)
+    == ["15s to 25s, 10s = 3s + 7s, carried in"]
+}
+
+test "an update that arrives at the cutoff is wasted if an old one was newer" {
+  history = feed_after_forgetting([(10, 12), (8, 15), (9, 15)], 15)
+  report = history.measure(["feed"], at(15), at(20), 8s)
+  expect report.sources[0].received == 2 and report.sources[0].wasted == 2
+}
