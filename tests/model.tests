@@ -116,15 +116,16 @@ fn modeled(events: [Event], query: Query) -> Report {
 
 fn history_of(events: [Event]) -> History {
   var history = History.new()
-  for event in events {
-    if event.delay is some(delay) {
-      history.record(event.source.name, at(event.created), at(event.created + delay))
-    } else {
-      history.record_undelivered(event.source.name, at(event.created))
-    }
-  }
-
+  for event in events { record(edit history, event) }
   history
+}
+
+fn record(edit history: History, event: Event) {
+  if event.delay is some(delay) {
+    history.record(event.source.name, at(event.created), at(event.created + delay))
+  } else {
+    history.record_undelivered(event.source.name, at(event.created))
+  }
 }
 
 fn measured(events: [Event], query: Query) -> Report {
@@ -361,6 +362,55 @@ fn breach_amounts(report: BreachReport) -> List<Int> {
   }
 
   all
+}
+
+type Step = record(Event) | forget(Tick)
+
+// The model forgets nothing, and refuses a window that starts before any cutoff that it was given.
+fn expect_modeled_answers(steps: [Step], query: Query) {
+  var history = History.new(), events = List<Event>(), is_refused = false
+  for step in steps {
+    match step {
+      :record(event) => {
+        record(edit history, event)
+        events.push(event)
+      }
+      :forget(cutoff) => {
+        history.forget_before(at(cutoff))
+        if query.start < cutoff { is_refused = true }
+      }
+    }
+  }
+
+  names = query.inputs.map(input => input.name)
+  start = at(query.start)
+  end = at(query.start + query.length)
+  limit = query.limit * 1us
+  if is_refused {
+    expect history.measure(names, start, end, limit) fails :starts_before_cutoff
+    expect history.list_breaches(names, start, end, limit) fails :starts_before_cutoff
+  } else {
+    expect history.measure(names, start, end, limit) == modeled(events, query)
+    expect history.list_breaches(names, start, end, limit) == modeled_breaches(events, query)
+  }
+}
+
+test "a history that forgets agrees with the model" (steps: List<Step>, query: Query) {
+  expect_modeled_answers(steps, query)
+}
+
+test "busy histories that forget agree with the model, in windows around the cutoff" {
+  var rng = random.new(3)
+  for _ in 0..2000 {
+    var steps = busy_events(edit rng).map(event => Step.record(event))
+    query = any_query(edit rng)
+    for _ in 0..=rng.below(3) {
+      cutoff = Tick.of(query.start + 1 - rng.below(6)) else continue
+      steps.insert(rng.below(steps.size + 1), :forget(cutoff))
+    }
+
+    expect_modeled_answers(steps, query)
+  }
 }
 
 // Generated lists are mostly short, and leave most of a window unknown.
