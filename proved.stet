@@ -12,11 +12,11 @@ pub data Call { source: Text, created: Moment, arrived: Moment? }
 
 // Makes the calls on a new history, and carries on past any that are refused.
 pub fn history_after(calls: [Call]) -> History {
-  claim holds_just(result, calls)
+  claim holds_just(result, calls) and result.cutoff is none
 
   var history = History.new()
   for index, call in calls {
-    invariant holds_just(history, calls[..index])
+    invariant holds_just(history, calls[..index]) and history.cutoff is none
 
     if call.arrived is some(arrived) {
       history.record(call.source, call.created, arrived) catch _ {}

@@ -106,6 +106,10 @@ pub fn History.record_undelivered(edit self, source: Str, created: Moment) {
 // answer that it would have had.
 pub fn History.forget_before(edit self, cutoff: Moment) {
   claim @cutoff == if old @cutoff is some(before) and before > cutoff { before } else { cutoff }
+  claim @sources.size == old @sources.size
+  claim @cutoff is some(moment) and every name: Text {
+    meaning.is_left_of(@source(name), (old self).source(name), moment)
+  }
 
   latest = max(cutoff, @cutoff else cutoff)
   @cutoff = latest

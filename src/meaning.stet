@@ -3,7 +3,7 @@
 part lemmas/meaning, lemmas/consistency
 
 import ./report { Report, SourceReport }
-import ./source { Input }
+import ./source { Input, Source }
 import ./span { Span, shows }
 import ./timeline { Timeline, Update }
 import ./window { Window }
@@ -174,6 +174,29 @@ pub spec fn is_consistent(report: Report, window: Window, limit: Duration) -> Bo
     } else {
       report.total.doubled_square_micros == 0
     }
+}
+
+pub spec fn arrivals_from(updates: [Update], cutoff: Moment) -> [Update] {
+  updates.filter(update => update.arrived >= cutoff)
+}
+
+// Forgetting loses no update that isn't old, and no freshness from just before the cutoff on.
+pub spec fn loses_nothing(kept: [Update], updates: [Update], cutoff: Moment) -> Bool {
+  arrivals_from(kept, cutoff) == arrivals_from(updates, cutoff) and every tick: Int {
+    if tick >= cutoff.micros() - 1 { newest(kept, tick) == newest(updates, tick) }
+  }
+}
+
+// What's left of a source once it has forgotten. Only one old arrival is left, and each creation
+// before the cutoff is either the newest or that of an arrival that's left.
+pub spec fn is_left_of(kept: Source, source: Source, cutoff: Moment) -> Bool {
+  loses_nothing(kept.delivered, source.delivered, cutoff)
+    and loses_nothing(kept.instant, source.instant, cutoff)
+    and kept.delivered.size <= arrivals_from(source.delivered, cutoff).size + 1
+    and kept.instant.size
+      <= arrivals_from(source.instant, cutoff).size
+        + 1
+        + kept.delivered.count(update => update.created < cutoff)
 }
 
 // Where a name first comes in a query.

@@ -1,4 +1,5 @@
 // What has been recorded about one source.
+import ./meaning
 import ./timeline { Update, relevant_from }
 
 pub type Source {
@@ -26,11 +27,22 @@ pub fn Source.record_creation(edit self, created: Moment) {
 
 // The lists are replaced and not edited, so that the room which a burst needed is freed too.
 pub fn Source.forget_before(edit self, cutoff: Moment) {
+  claim meaning.is_left_of(self, old self, cutoff)
+
   @delivered = relevant_from(@delivered, cutoff)
   @instant = relevant_from(@instant, cutoff)
 
   // An update that's kept is kept whole, however long ago it was created.
-  for update in @delivered {
+  spec relevant = @instant
+  for index, update in @delivered {
+    invariant meaning.loses_nothing(@instant, old @instant, cutoff)
+    invariant @instant.size
+      == relevant.size + @delivered[..index].count(kept => kept.created < cutoff)
+    invariant every kept in relevant { @instant.has(kept) }
+    invariant every kept in @delivered[..index] {
+      @instant.has(Update { created: kept.created, arrived: kept.created })
+    }
+
     if update.created < cutoff {
       @instant.push(Update { created: update.created, arrived: update.created })
     }

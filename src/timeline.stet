@@ -1,7 +1,7 @@
 // Works out which update was the freshest at each moment.
 part lemmas/timeline
 
-import ./meaning { is_over, newest, no_update }
+import ./meaning { arrivals_from, is_over, loses_nothing, newest, no_update }
 import ./span { Span, ages_in, are_in_order, shows }
 import ./stretch { Stretch, Stretches }
 import ./window { Window }
@@ -78,9 +78,19 @@ fn relevant_updates(updates: [Update], window: Window) -> List<Update> {
 // Returns the updates that can matter from the cutoff on. Those are the ones that arrive then or
 // later, and the newest of the rest, which sets the age until a newer one arrives.
 pub fn relevant_from(updates: [Update], cutoff: Moment) -> List<Update> {
+  claim loses_nothing(result, updates, cutoff)
+  claim result.size <= arrivals_from(updates, cutoff).size + 1
+  claim every update in result { updates.has(update) }
+
   var relevant = List<Update>()
   var carried_in: Update? = none
-  for update in updates {
+  for index, update in updates {
+    invariant relevant == arrivals_from(updates[..index], cutoff)
+    invariant if carried_in is some(kept) { updates.has(kept) and kept.arrived < cutoff }
+    invariant every seen in updates[..index] {
+      if seen.arrived < cutoff { not seen.is_newer_than(carried_in) }
+    }
+
     if update.arrived >= cutoff {
       relevant.push(update)
     } else if update.is_newer_than(carried_in) {
