@@ -78,9 +78,12 @@ pub proof fn order_of_recording_changes_no_report(
 
   a = history_after(calls)
   b = history_after(reordered)
-  prove every name: Text { comparison.is_reordering(a.source(name), b.source(name)) } by {
+  prove every name: Text {
+    comparison.look_alike(a.source(name), b.source(name), window)
+  } by {
     comparison.reordered_parts(calls, reordered, call => call.delivered(name))
     comparison.reordered_parts(calls, reordered, call => call.instant(name))
+    comparison.reordering_looks_alike(a.source(name), b.source(name), window)
   }
 
   if a.measure(names, window.start, window.end, limit) returns first
@@ -119,7 +122,7 @@ pub proof fn overtaken_update_is_wasted(
     a = history.inputs(names)
     b = changed.inputs(names)
     meaning.overtaken_update_changes_nothing(history.source(source).delivered, late)
-    prove comparison.show_the_same(a, b)
+    prove comparison.show_the_same(a, b, window)
     comparison.same_freshness(before, after, a, b, window, limit)
     comparison.production_never_rises(a, b, window)
     prove every i, input in before.sources {
@@ -160,7 +163,7 @@ pub proof fn undelivered_update_improves_nothing(
       and changed.measure(names, window.start, window.end, limit) returns after {
     a = history.inputs(names)
     b = changed.inputs(names)
-    prove comparison.show_the_same(a, b)
+    prove comparison.show_the_same(a, b, window)
     comparison.same_freshness(before, after, a, b, window, limit)
     comparison.production_never_rises(a, b, window)
     prove every i, input in before.sources { wastes_more(input, after.sources[i], 0) } by {
@@ -264,9 +267,12 @@ pub proof fn order_of_recording_changes_no_breach(
 
   a = history_after(calls)
   b = history_after(reordered)
-  prove every name: Text { comparison.is_reordering(a.source(name), b.source(name)) } by {
+  prove every name: Text {
+    comparison.look_alike(a.source(name), b.source(name), window)
+  } by {
     comparison.reordered_parts(calls, reordered, call => call.delivered(name))
     comparison.reordered_parts(calls, reordered, call => call.instant(name))
+    comparison.reordering_looks_alike(a.source(name), b.source(name), window)
   }
 
   if a.list_breaches(names, window.start, window.end, limit) returns first

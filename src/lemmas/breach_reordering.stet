@@ -1,4 +1,5 @@
-// A list of breaches doesn't depend on the order of its inputs' updates.
+// A list of breaches only depends on how its inputs look in its window, and so not on their
+// updates' order.
 part of breach_laws
 
 pub proof fn same_list(
@@ -12,12 +13,12 @@ pub proof fn same_list(
   require is_right(first, a, window, limit), is_right(second, b, window, limit)
   require a.size == b.size
   require every i in 0..a.size {
-    a[i].name == b[i].name and comparison.is_reordering(a[i].source, b[i].source)
+    a[i].name == b[i].name and comparison.look_alike(a[i].source, b[i].source, window)
   }
 
   claim first == second
 
-  reordered_inputs_are_alike(a, b)
+  views_are_alike(a, b, window)
   same_bounds(first.breaches, second.breaches, a, window, limit)
   prove every k in 0..first.breaches.size { first.breaches[k] == second.breaches[k] } by {
     same_breach(first.breaches[k], second.breaches[k], a, b, window, limit)
@@ -26,37 +27,38 @@ pub proof fn same_list(
   same_totals(first, second, a, b, window, limit)
 }
 
-// Two views look the same at every tick, and so does each of their inputs.
-spec fn are_alike(a: [Input], b: [Input]) -> Bool {
+// Two views look the same in a window and just before it, and so does each of their inputs.
+spec fn are_alike(a: [Input], b: [Input], window: Window) -> Bool {
+  first = window.start.micros() - 1
+  end = window.end.micros()
   a.size == b.size
-    and (every tick: Int { shown(a, tick) == shown(b, tick) })
-    and (every tick: Int { shown_instantly(a, tick) == shown_instantly(b, tick) })
+    and (every tick in first..end { shown(a, tick) == shown(b, tick) })
+    and (every tick in first..end { shown_instantly(a, tick) == shown_instantly(b, tick) })
     and every i in 0..a.size {
       a[i].name == b[i].name
-        and comparison.have_same_newest(a[i].source.delivered, b[i].source.delivered)
-        and comparison.have_same_newest(a[i].source.instant, b[i].source.instant)
+        and comparison.have_same_newest(a[i].source.delivered, b[i].source.delivered, window)
+        and comparison.have_same_newest(a[i].source.instant, b[i].source.instant, window)
     }
 }
 
-proof fn reordered_inputs_are_alike(a: [Input], b: [Input]) {
+proof fn views_are_alike(a: [Input], b: [Input], window: Window) {
   require a.size == b.size
   require every i in 0..a.size {
-    a[i].name == b[i].name and comparison.is_reordering(a[i].source, b[i].source)
+    a[i].name == b[i].name and comparison.look_alike(a[i].source, b[i].source, window)
   }
 
-  claim are_alike(a, b)
+  claim are_alike(a, b, window)
 
-  prove every i in 0..a.size {
-    comparison.have_same_newest(a[i].source.delivered, b[i].source.delivered)
-      and comparison.have_same_newest(a[i].source.instant, b[i].source.instant)
-  }
-
-  prove every tick: Int { shown(a, tick) == shown(b, tick) } by {
+  prove every tick in window.start.micros() - 1..window.end.micros() {
+    shown(a, tick) == shown(b, tick)
+  } by {
     prove a.map(input => newest(input.source.delivered, tick))
       == b.map(input => newest(input.source.delivered, tick))
   }
 
-  prove every tick: Int { shown_instantly(a, tick) == shown_instantly(b, tick) } by {
+  prove every tick in window.start.micros() - 1..window.end.micros() {
+    shown_instantly(a, tick) == shown_instantly(b, tick)
+  } by {
     prove a.map(input => newest(input.source.instant, tick))
       == b.map(input => newest(input.source.instant, tick))
   }
@@ -98,7 +100,7 @@ proof fn same_breach(
   window: Window,
   limit: Duration,
 ) {
-  require are_alike(a, b), first.start < first.end
+  require are_alike(a, b, window), window.start <= first.start < first.end <= window.end
   require first.start == second.start, first.end == second.end
   require describes_breach(first, a, window, limit), describes_breach(second, b, window, limit)
   claim first == second
@@ -117,7 +119,7 @@ proof fn same_totals(
   window: Window,
   limit: Duration,
 ) {
-  require are_alike(a, b), first.breaches == second.breaches
+  require are_alike(a, b, window), first.breaches == second.breaches
   require has_right_totals(first, a, window, limit), has_right_totals(second, b, window, limit)
   claim first == second
 
@@ -137,7 +139,7 @@ proof fn same_view_time(
 ) {
   spec ticks = piece.ticks()
 
-  require are_alike(a, b),
+  require are_alike(a, b, piece),
     is_view_time(first, a, ticks, limit),
     is_view_time(second, b, ticks, limit)
 
@@ -156,7 +158,9 @@ proof fn same_charges(
 ) {
   spec ticks = piece.ticks()
 
-  require are_alike(a, b), are_charges(first, a, ticks, limit), are_charges(second, b, ticks, limit)
+  require are_alike(a, b, piece),
+    are_charges(first, a, ticks, limit),
+    are_charges(second, b, ticks, limit)
 
   claim first == second
 
@@ -170,7 +174,7 @@ proof fn same_charges(
 proof fn same_charged_inputs(a: [Input], b: [Input], piece: Window, limit: Duration) {
   spec ticks = piece.ticks()
 
-  require are_alike(a, b)
+  require are_alike(a, b, piece)
 
   claim charged_inputs(a, ticks, limit) == charged_inputs(b, ticks, limit)
 
@@ -192,7 +196,7 @@ proof fn same_charge(
 ) {
   spec ticks = piece.ticks()
 
-  require are_alike(a, b), 0 <= i < a.size
+  require are_alike(a, b, piece), 0 <= i < a.size
   require is_charge(first, a[i], a, ticks, limit), is_charge(second, b[i], b, ticks, limit)
 
   claim first == second
@@ -201,7 +205,7 @@ proof fn same_charge(
 }
 
 proof fn same_charged_ticks(a: [Input], b: [Input], i: Int, piece: Window, limit: Duration) {
-  require are_alike(a, b), 0 <= i < a.size
+  require are_alike(a, b, piece), 0 <= i < a.size
   claim every tick in piece.ticks() {
     is_charged(a[i], a, tick, limit) == is_charged(b[i], b, tick, limit)
       and is_charged_instantly(a[i], a, tick, limit) == is_charged_instantly(b[i], b, tick, limit)

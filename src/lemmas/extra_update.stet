@@ -2,7 +2,7 @@
 part of comparison
 
 pub proof fn production_never_rises(a: [Input], b: [Input], window: Window) {
-  require show_the_same(a, b)
+  require show_the_same(a, b, window)
   require every i in 0..a.size {
     every update in a[i].source.instant { b[i].source.instant.has(update) }
   }
@@ -44,7 +44,7 @@ pub proof fn extra_updates_are_wasted(
 ) {
   require describes_input(before, a, window), describes_input(after, b, window)
   require b.source.delivered == a.source.delivered + extra
-  require have_same_newest(a.source.delivered, b.source.delivered)
+  require have_same_newest(a.source.delivered, b.source.delivered, window)
   claim wastes_more(before, after, extra.count(update => window.has_tick(update.arrived.micros())))
 
   same_improvements(before, after, a, b, window)

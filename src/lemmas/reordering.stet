@@ -1,4 +1,4 @@
-// A report doesn't depend on the order of its inputs' updates.
+// A report only depends on how its inputs look in its window, and so not on their updates' order.
 part of comparison
 
 pub proof fn same_report(
@@ -12,30 +12,37 @@ pub proof fn same_report(
   require is_right(first, a, window, limit), is_right(second, b, window, limit)
   require a.size == b.size
   require every i in 0..a.size {
-    a[i].name == b[i].name and is_reordering(a[i].source, b[i].source)
+    a[i].name == b[i].name and look_alike(a[i].source, b[i].source, window)
   }
 
   claim first == second
-
-  prove every i in 0..a.size {
-    have_same_newest(a[i].source.delivered, b[i].source.delivered)
-      and have_same_newest(a[i].source.instant, b[i].source.instant)
-  } by {
-    same_newest(a[i].source.delivered, b[i].source.delivered)
-    same_newest(a[i].source.instant, b[i].source.instant)  // This covers undelivered updates.
-  }
 
   same_freshness(first, second, a, b, window, limit)
   same_production(a, b, window)
 
   prove every i in 0..a.size { first.sources[i] == second.sources[i] } by {
-    same_received(first.sources[i], second.sources[i], a[i], b[i], window)
     same_improvements(first.sources[i], second.sources[i], a[i], b[i], window)
   }
 }
 
+// Two sources agree on all that a query about this window depends on.
+pub spec fn look_alike(a: Source, b: Source, window: Window) -> Bool {
+  have_same_newest(a.delivered, b.delivered, window)
+    and have_same_newest(a.instant, b.instant, window)
+    and a.delivered.count(update => window.has_tick(update.arrived.micros()))
+      == b.delivered.count(update => window.has_tick(update.arrived.micros()))
+}
+
 pub spec fn is_reordering(a: Source, b: Source) -> Bool {
   is_permutation(a.delivered, b.delivered) and is_permutation(a.instant, b.instant)
+}
+
+pub proof fn reordering_looks_alike(a: Source, b: Source, window: Window) {
+  require is_reordering(a, b)
+  claim look_alike(a, b, window)
+
+  same_newest(a.delivered, b.delivered)
+  same_newest(a.instant, b.instant)  // This covers undelivered updates.
 }
 
 pub proof fn same_newest(a: [Update], b: [Update]) {
@@ -44,8 +51,11 @@ pub proof fn same_newest(a: [Update], b: [Update]) {
 }
 
 proof fn same_production(a: [Input], b: [Input], window: Window) {
-  require show_the_same(a, b)
-  require every i in 0..a.size { have_same_newest(a[i].source.instant, b[i].source.instant) }
+  require show_the_same(a, b, window)
+  require every i in 0..a.size {
+    have_same_newest(a[i].source.instant, b[i].source.instant, window)
+  }
+
   claim production_ages(a, window) == production_ages(b, window)
 
   same_ages(a, b, window)
@@ -53,18 +63,6 @@ proof fn same_production(a: [Input], b: [Input], window: Window) {
     prove a.map(input => newest(input.source.instant, tick))
       == b.map(input => newest(input.source.instant, tick))
   }
-}
-
-proof fn same_received(
-  first: SourceReport,
-  second: SourceReport,
-  a: Input,
-  b: Input,
-  window: Window,
-) {
-  require describes_input(first, a, window), describes_input(second, b, window)
-  require is_permutation(a.source.delivered, b.source.delivered)
-  claim first.received == second.received
 }
 
 proof fn same_improvements(
@@ -75,7 +73,7 @@ proof fn same_improvements(
   window: Window,
 ) {
   require describes_input(first, a, window), describes_input(second, b, window)
-  require have_same_newest(a.source.delivered, b.source.delivered)
+  require have_same_newest(a.source.delivered, b.source.delivered, window)
   claim first.received - first.wasted == second.received - second.wasted
 }
 

@@ -1,13 +1,19 @@
 // A report's ages and blame depend only on each input's newest update at each tick.
 part of comparison
 
-pub spec fn have_same_newest(a: [Update], b: [Update]) -> Bool {
-  every tick: Int { newest(a, tick) == newest(b, tick) }
+// The tick before the window counts, since it decides what's wasted and what's carried in.
+pub spec fn have_same_newest(a: [Update], b: [Update], window: Window) -> Bool {
+  every tick: Int {
+    if window.start.micros() - 1 <= tick < window.end.micros() {
+      newest(a, tick) == newest(b, tick)
+    }
+  }
 }
 
-pub spec fn show_the_same(a: [Input], b: [Input]) -> Bool {
+pub spec fn show_the_same(a: [Input], b: [Input], window: Window) -> Bool {
   a.size == b.size and every i in 0..a.size {
-    a[i].name == b[i].name and have_same_newest(a[i].source.delivered, b[i].source.delivered)
+    a[i].name == b[i].name
+      and have_same_newest(a[i].source.delivered, b[i].source.delivered, window)
   }
 }
 
@@ -20,7 +26,7 @@ pub proof fn same_freshness(
   limit: Duration,
 ) {
   require is_right(first, a, window, limit), is_right(second, b, window, limit)
-  require show_the_same(a, b)
+  require show_the_same(a, b, window)
   claim are_equally_fresh(first, second)
 
   same_ages(a, b, window)
@@ -34,7 +40,7 @@ pub proof fn same_freshness(
 }
 
 proof fn same_ages(a: [Input], b: [Input], window: Window) {
-  require show_the_same(a, b)
+  require show_the_same(a, b, window)
   claim known_ticks(a, window) == known_ticks(b, window)
   claim actual_ages(a, window) == actual_ages(b, window)
   claim every i in 0..a.size {
