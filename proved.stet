@@ -1,4 +1,4 @@
-// Laws about several calls, each stated on the real `record` and `measure`. This file is only here
+// Laws about several calls, each stated on the real methods of a History. This file is only here
 // for its proofs, and the package's users can't import it.
 import ./src/breach_laws
 import ./src/comparison { are_equally_fresh, shifts_only_to_delivery, wastes_more }
@@ -18,14 +18,24 @@ pub fn history_after(calls: [Call]) -> History {
   for index, call in calls {
     invariant holds_just(history, calls[..index]) and history.cutoff is none
 
-    if call.arrived is some(arrived) {
-      history.record(call.source, call.created, arrived) catch _ {}
-    } else {
-      history.record_undelivered(call.source, call.created)
-    }
+    make_call(edit history, call)
   }
 
   history
+}
+
+fn make_call(edit history: History, call: Call) {
+  claim history.cutoff == old history.cutoff
+  claim every name: Text {
+    history.source(name).delivered == (old history).source(name).delivered + call.delivered(name)
+      and history.source(name).instant == (old history).source(name).instant + call.instant(name)
+  }
+
+  if call.arrived is some(arrived) {
+    history.record(call.source, call.created, arrived) catch _ {}
+  } else {
+    history.record_undelivered(call.source, call.created)
+  }
 }
 
 // Every name has the updates that were recorded under it and no others, even one that's never used.
@@ -277,6 +287,146 @@ pub proof fn order_of_recording_changes_no_breach(
 
   if a.list_breaches(names, window.start, window.end, limit) returns first
       and b.list_breaches(names, window.start, window.end, limit) returns second {
+    breach_laws.same_list(first, second, a.inputs(names), b.inputs(names), window, limit)
+  }
+}
+
+pub type Step = record(Call) | forget(Moment)
+
+// Two histories that are given the same updates. Only one of them is ever told to forget.
+pub data Twins { forgetful: History, complete: History }
+
+pub fn twins_after(steps: [Step]) -> Twins {
+  claim result.agree() and is_latest(result.forgetful.cutoff, steps)
+
+  // Just after forgetting, what's held is bounded by the recorded updates that aren't old.
+  claim if steps.last() is some(:forget(_)) { result.have_just_forgotten() }
+
+  var twins = Twins { forgetful: History.new(), complete: History.new() }
+  for index, step in steps {
+    invariant twins.agree() and is_latest(twins.forgetful.cutoff, steps[..index])
+    invariant if steps[..index].last() is some(:forget(_)) { twins.have_just_forgotten() }
+
+    match step {
+      :record(call) => twins.record(call)
+      :forget(cutoff) => twins.forget_before(cutoff)
+    }
+  }
+
+  twins
+}
+
+fn Twins.record(edit self, call: Call) {
+  proved require @agree()
+  claim @agree() and @forgetful.cutoff == old @forgetful.cutoff
+
+  make_call(edit @forgetful, call)
+  make_call(edit @complete, call)
+  prove every name: Text {
+    comparison.stands_in_for(@forgetful.source(name), @complete.source(name), @forgetful.cutoff)
+  } by {
+    spec kept = (old self).forgetful.source(name)
+    spec complete = (old self).complete.source(name)
+    if @forgetful.cutoff is some(cutoff) {
+      comparison.recording_loses_nothing(
+        kept.delivered,
+        complete.delivered,
+        call.delivered(name),
+        cutoff,
+      )
+      comparison.recording_loses_nothing(kept.instant, complete.instant, call.instant(name), cutoff)
+    }
+  }
+}
+
+fn Twins.forget_before(edit self, cutoff: Moment) {
+  proved require @agree()
+  claim @agree() and @have_just_forgotten()
+  claim @forgetful.cutoff == max(cutoff, (old self).forgetful.cutoff else cutoff)
+
+  spec before = @forgetful
+  @forgetful.forget_before(cutoff)
+  spec latest = @forgetful.cutoff else cutoff
+  prove every name: Text {
+    meaning.is_left_of(@forgetful.source(name), @complete.source(name), latest)
+  } by {
+    comparison.forgetting_again(
+      @forgetful.source(name),
+      before.source(name),
+      @complete.source(name),
+      before.cutoff,
+      latest,
+    )
+  }
+}
+
+spec fn Twins.agree(self) -> Bool {
+  @complete.cutoff is none and every name: Text {
+    comparison.stands_in_for(@forgetful.source(name), @complete.source(name), @forgetful.cutoff)
+  }
+}
+
+spec fn Twins.have_just_forgotten(self) -> Bool {
+  @forgetful.cutoff is some(cutoff) and every name: Text {
+    meaning.is_left_of(@forgetful.source(name), @complete.source(name), cutoff)
+  }
+}
+
+// Whether a cutoff is the latest that any of the steps gave.
+spec fn is_latest(cutoff: Moment?, steps: [Step]) -> Bool {
+  (every step in steps {
+    if step is :forget(given) { cutoff is some(latest) and given <= latest }
+  }) and if cutoff is some(latest) { steps.has(:forget(latest)) }
+}
+
+// However recording and forgetting are mixed, a report is the one that keeping everything gives.
+pub proof fn forgetting_changes_no_report(
+  steps: [Step],
+  names: [Str],
+  window: Window,
+  limit: Duration,
+) {
+  claim if twins_after(steps).forgetful
+      .measure(names, window.start, window.end, limit) returns report {
+    twins_after(steps).complete.measure(names, window.start, window.end, limit) == report
+  }
+
+  a = twins_after(steps).forgetful
+  b = twins_after(steps).complete
+  if a.measure(names, window.start, window.end, limit) returns first
+      and b.measure(names, window.start, window.end, limit) returns second {
+    prove every name: Text {
+      comparison.look_alike(a.source(name), b.source(name), window)
+    } by {
+      comparison.stand_in_looks_alike(a.source(name), b.source(name), a.cutoff, window)
+    }
+
+    comparison.same_report(first, second, a.inputs(names), b.inputs(names), window, limit)
+  }
+}
+
+// The same goes for a list of breaches, so forgetting hides none, and makes no old one look new.
+pub proof fn forgetting_changes_no_breach(
+  steps: [Step],
+  names: [Str],
+  window: Window,
+  limit: Duration,
+) {
+  claim if twins_after(steps).forgetful
+      .list_breaches(names, window.start, window.end, limit) returns report {
+    twins_after(steps).complete.list_breaches(names, window.start, window.end, limit) == report
+  }
+
+  a = twins_after(steps).forgetful
+  b = twins_after(steps).complete
+  if a.list_breaches(names, window.start, window.end, limit) returns first
+      and b.list_breaches(names, window.start, window.end, limit) returns second {
+    prove every name: Text {
+      comparison.look_alike(a.source(name), b.source(name), window)
+    } by {
+      comparison.stand_in_looks_alike(a.source(name), b.source(name), a.cutoff, window)
+    }
+
     breach_laws.same_list(first, second, a.inputs(names), b.inputs(names), window, limit)
   }
 }

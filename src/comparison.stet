@@ -1,9 +1,10 @@
 // How two reports can compare. The laws in proved.stet are stated in these terms.
 part lemmas/same_freshness, lemmas/reordering, lemmas/extra_update, lemmas/joining
+part lemmas/forgetting
 
 import ./meaning {
-  actual_ages, blamed_ticks, describes_input, is_nearest_mean, is_right, known_ticks, newest,
-  no_update, production_ages, shown, shown_instantly,
+  actual_ages, arrivals_from, blamed_ticks, describes_input, is_left_of, is_nearest_mean, is_right,
+  known_ticks, loses_nothing, newest, no_update, production_ages, shown, shown_instantly,
 }
 import ./report { AccumulatedAge, Report, SourceReport }
 import ./source { Input, Source }
