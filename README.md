@@ -58,8 +58,9 @@ that overtake each other. Build and run it with `stet run demo/main.stet`.
 | `History.new()` | Starts an empty history. |
 | `record(source, created, arrived)` | Adds an update, in any order. It fails with `ArrivedBeforeCreated` if `arrived` is before `created`, so correct any known clock skew first. |
 | `record_undelivered(source, created)` | Adds an update that was lost or is still on its way. If you leave these out, their gaps look like slow production. If it arrives later, `record` it too. |
-| `measure(inputs, start, end, limit)` | Reports on a view of the named sources, from `start` up to but not including `end`. It fails with `InvalidQuery` if there are no inputs, `end` is before `start`, or the limit is negative. |
+| `measure(inputs, start, end, limit)` | Reports on a view of the named sources, from `start` up to but not including `end`. It fails with `InvalidQuery` if there are no inputs, `end` is before `start`, the limit is negative, or `start` is before the history's cutoff. |
 | `list_breaches(inputs, start, end, limit)` | Lists [each time that the view was over the limit](#breaches), and its cause. It takes the same query as `measure`, and fails in the same way. |
+| `forget_before(cutoff)` | [Forgets the updates from before a moment](#forgetting), so that a monitor can stay up. It never fails. |
 
 A view is only as fresh as its oldest input. To measure one source, name only that one, and for a
 view made of other views, name all of their sources. A name that was never recorded is a source that
@@ -90,11 +91,12 @@ or it arrives together with a newer one. Its creation still counts as production
 can move age from `production` to `delivery`. Inputs that are equally old are each blamed in full,
 so blame can add up to more than the known time.
 
-A history keeps every update, at 32 bytes each, plus about 200 bytes for each source. `measure`
-scans all of its inputs' updates, and sorts those in the window, using about 100 bytes for each. A
-window of a million updates from a thousand sources takes about a quarter of a second. A short
-window still pays for the whole scan, so a chart's cost grows with the square of its length: with an
-update every second, measuring each minute takes 0.2s for a day, and 8s for a week.
+A history keeps every update until it's told to forget, at 32 bytes each, plus about 200 bytes for
+each source. `measure` scans all of its inputs' updates, and sorts those in the window, using about
+100 bytes for each. A window of a million updates from a thousand sources takes about a quarter of a
+second. A short window still pays for the whole scan, so unless you forget as you go, a chart's cost
+grows with the square of its length: with an update every second, measuring each minute takes 0.2s
+for a day, and 8s for a week.
 
 ## Breaches
 
@@ -181,10 +183,70 @@ breach and for each input that's listed in one. For a million updates from a tho
 takes no longer than `measure` if there are few breaches. If every update ends a breach, it takes
 about three times as long, and 360 MB.
 
+## Forgetting
+
+A monitor that stays up should call `forget_before` regularly. This one keeps ten minutes. It makes
+up its clock and its updates, so that it gets through three days at once.
+
+```stet
+import local/staleness { History }
+
+fn main() {
+  began = Moment.from_seconds(1_800_000_000)
+
+  // Stock is sent once, and then goes quiet.
+  var history = History.new()
+  history.record("stock", created: began, arrived: began)
+
+  for second in 1..=3 * 86_400 {
+    now = began + second * 1s
+    history.record("prices", created: now - 1s, arrived: now)
+    if second % 60 != 0 { continue }
+
+    // The window ends one delay ago, and the cutoff stays behind its start.
+    end = now - 1s
+    report = history.measure(["prices", "stock"], start: end - 1m, end, limit: 30s)
+    history.forget_before(now - 10m)
+
+    if second % 86_400 == 0 and report.most_to_blame is some(name) {
+      Console.print("day {second / 86_400}: too old for {report.over_limit}, because of {name}")
+    }
+  }
+
+  _ = history.measure(["prices"], start: began, end: began + 1m, limit: 30s) catch refusal {
+    Console.print("{refusal}")
+  }
+}
+```
+
+```text
+day 1: too old for 60s, because of stock
+day 2: too old for 60s, because of stock
+day 3: too old for 60s, because of stock
+the window starts before the history's cutoff
+```
+
+**A window that starts at the cutoff or later gets the answer that it would have had anyway.** One
+that starts before it is refused with `:starts_before_cutoff`, even if it's empty, whichever inputs
+you name.
+
+- An update is old if it arrived before the cutoff, or is undelivered and was created before it. Of
+  its old updates, a source keeps just the newest that arrived and the newest creation. So one that
+  has gone quiet is still stale, and doesn't become unknown.
+- For the same reason, no source is forgotten. A monitor that keeps using new names keeps growing.
+- A history has one cutoff, the latest that it has been given, which you can read as
+  `history.cutoff`. It never moves back, so take it from your own clock and not from a sender's.
+- You can still record an old update. It counts as usual, and takes up memory until the next call.
+
+Afterwards, memory and the cost of a query depend on the number of sources and on the updates that
+aren't old. The call itself scans all that's held, so make it every so often, and not for each
+update. With ten sources that each send once a second, measuring each minute of a week and keeping
+ten minutes takes about half a second and 4 MB.
+
 ## What's proved, and what's tested
 
-[src/meaning.stet](src/meaning.stet) defines each measure one microsecond at a time. For every
-history, view and window, it's proved that:
+[src/meaning.stet](src/meaning.stet) defines each measure one microsecond at a time, from the
+updates that a history holds. For every history, view and window, it's proved that:
 
 - The accumulated age, the peak and the time over the limit are exactly those of the oldest input's
   newest arrived update, and the average is right to the nearest microsecond.
@@ -209,10 +271,10 @@ history, view and window, it's proved that:
   between zero and `received`.
 - The same `record` and `record_undelivered` calls, in any order, give the same report in every
   field.
-- Recording an update that's no newer than one which had arrived by then adds exactly one to its
-  source's `received` and `wasted` in a window that it arrives in, and to no other count. The total,
-  average and peak age, the time over the limit, the unknown time and the blame stay as they were.
-  It can move age from production to delivery, but never the other way.
+- Recording an update that's no newer than one which is held, and had arrived by then, adds exactly
+  one to its source's `received` and `wasted` in a window that it arrives in, and to no other count.
+  The total, average and peak age, the time over the limit, the unknown time and the blame stay as
+  they were. It can move age from production to delivery, but never the other way.
 - The same goes for an undelivered update, except that it adds to no count.
 - Cut a window anywhere, and its two parts add up to the whole in every time, total and count, for
   the view and for each source. The whole's peak is the higher of theirs.
@@ -236,6 +298,16 @@ every call of `list_breaches`, it's proved that:
 - The same `record` and `record_undelivered` calls, in any order, give the same answer in every
   field.
 
+For any mix of `record`, `record_undelivered` and `forget_before` calls, it's proved that:
+
+- The cutoff is the latest that was given, and no call moves it back. No window that starts before
+  it is answered.
+- Any other window gets the same report and the same list of breaches, in every field, as it does
+  from a history that was given the same updates and never forgot.
+- Just after forgetting, a source holds the arrivals and creations of its updates that aren't old,
+  and at most one more arrival and two more creations. That bounds the number of entries. The bytes
+  and the time that they take were only measured.
+
 Where the proofs stop:
 
 - They don't rule out running out of memory, or a call made when the stack is already nearly full.
@@ -247,12 +319,14 @@ Where the proofs stop:
 - Averages, `most_to_blame` and `culprit` don't add up across windows. Work them out from the added
   totals and times. The law is proved for one cut, and more follow by cutting again.
 
-Only tested: `square_seconds()`, the message of `ArrivedBeforeCreated`, the three of `InvalidQuery`,
+Only tested: `square_seconds()`, the message of `ArrivedBeforeCreated`, the four of `InvalidQuery`,
 and that an update created at or after `end` changes nothing in what `measure` reports. The tests
 also compare whole reports and lists of breaches with an independent slow model, run a million
-updates from up to a million sources, and list a million breaches. That would show a quadratic step,
-but no test holds the package to the time and memory figures above. None of the rules is left to a
-check at run time. [test/importer.sh](test/importer.sh) releases the first example above from a
-separate project, and then a program whose own claims rely on the package's.
+updates from up to a million sources, list a million breaches, and run a week of a monitor that
+forgets. That would show a quadratic step, but no test holds the package to the time and memory
+figures above. None of the rules is left to a check at run time.
+[test/importer.sh](test/importer.sh) releases the first example above from a separate project, and
+then a program whose own claims rely on the package's.
 [slow/importer_of_breaches.sh](slow/importer_of_breaches.sh) does the same for the second example
-and `list_breaches`. Run that one by hand, since `stet test --scripts` doesn't.
+and `list_breaches`, and [slow/importer_that_forgets.sh](slow/importer_that_forgets.sh) for the
+third and `forget_before`. Run those two by hand, since `stet test --scripts` doesn't.
