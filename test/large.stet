@@ -64,7 +64,30 @@ fn check_overtaking(source_count: Int) {
   if not is_right { fail WrongAnswer { source_count } }
 }
 
+// The sources take turns to send, and all but the last second is forgotten in one call. The view
+// still has the age of the source that has been quiet for longest.
+fn check_forgetting(source_count: Int) {
+  names = List.filled_by(source_count, n => "sensor {n}")
+  var history = History.new()
+  for second in 0..update_count {
+    created = Moment.from_seconds(second)
+    history.record(names[second % source_count], created, arrived: created + 250ms)
+  }
+
+  end = Moment.from_seconds(update_count)
+  began = Clock.monotonic()
+  history.forget_before(end - 1s)
+  Console.print(
+    "{source_count.with_noun("source", "sources")}, forgetting: {Clock.monotonic() - began}"
+  )
+
+  report = history.measure(names, end - 500ms, end, 1s)
+  is_right = report.unknown == 0s and report.age?.peak == source_count * 1s
+  if not is_right { fail WrongAnswer { source_count } }
+}
+
 fn main() {
   for source_count in [1, 1000, 100_000, update_count] { check_round_robin(source_count) }
   for source_count in [1, 100_000] { check_overtaking(source_count) }
+  for source_count in [1, 1000, update_count] { check_forgetting(source_count) }
 }
