@@ -93,6 +93,8 @@ pub proof fn order_of_recording_changes_no_report(
   } by {
     comparison.reordered_parts(calls, reordered, call => call.delivered(name))
     comparison.reordered_parts(calls, reordered, call => call.instant(name))
+
+    // No definition depends on the order of a source's updates.
     comparison.reordering_looks_alike(a.source(name), b.source(name), window)
   }
 
@@ -303,10 +305,7 @@ pub fn twins_after(steps: [Step]) -> Twins {
   claim if steps.last() is some(:forget(_)) { result.have_just_forgotten() }
 
   var twins = Twins { forgetful: History.new(), complete: History.new() }
-  for index, step in steps {
-    invariant twins.agree() and is_latest(twins.forgetful.cutoff, steps[..index])
-    invariant if steps[..index].last() is some(:forget(_)) { twins.have_just_forgotten() }
-
+  for step in steps {
     match step {
       :record(call) => twins.record(call)
       :forget(cutoff) => twins.forget_before(cutoff)
@@ -328,6 +327,7 @@ fn Twins.record(edit self, call: Call) {
     spec kept = (old self).forgetful.source(name)
     spec complete = (old self).complete.source(name)
     if @forgetful.cutoff is some(cutoff) {
+      // The call adds the same to both twins' arrivals, and to their creations.
       comparison.recording_loses_nothing(
         kept.delivered,
         complete.delivered,

@@ -35,10 +35,8 @@ pub fn Source.forget_before(edit self, cutoff: Moment) {
   // An update that's kept is kept whole, however long ago it was created.
   spec relevant = @instant
   for index, update in @delivered {
-    invariant meaning.loses_nothing(@instant, old @instant, cutoff)
     invariant @instant.size
       == relevant.size + @delivered[..index].count(kept => kept.created < cutoff)
-    invariant every kept in relevant { @instant.has(kept) }
     invariant every kept in @delivered[..index] {
       @instant.has(Update { created: kept.created, arrived: kept.created })
     }

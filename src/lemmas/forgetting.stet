@@ -18,7 +18,7 @@ pub proof fn stand_in_looks_alike(kept: Source, complete: Source, cutoff: Moment
 
   if cutoff is some(moment) {
     window_has_no_old_arrival(kept.delivered, moment, window)
-    window_has_no_old_arrival(complete.delivered, moment, window)
+    window_has_no_old_arrival(complete.delivered, moment, window)  // So both count the same.
   }
 }
 

@@ -41,8 +41,8 @@ pub proof fn reordering_looks_alike(a: Source, b: Source, window: Window) {
   require is_reordering(a, b)
   claim look_alike(a, b, window)
 
-  same_newest(a.delivered, b.delivered)
-  same_newest(a.instant, b.instant)  // This covers undelivered updates.
+  same_newest(a.delivered, b.delivered)  // This covers the ages.
+  same_newest(a.instant, b.instant)      // This covers undelivered updates.
 }
 
 pub proof fn same_newest(a: [Update], b: [Update]) {
