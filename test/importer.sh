@@ -44,7 +44,7 @@ fn report_after(
   limit: Duration,
 ) -> Report {
   claim never panics except ["deep recursion"]
-  spec is_too_early = history.cutoff is some(cutoff) and created < cutoff
+  spec is_too_early = (old history).cutoff is some(cutoff) and created < cutoff
   claim fails
     == (arrived < created or inputs.is_empty() or end < created or limit < 0s or is_too_early)
   claim if succeeds { result.known.micros() + result.unknown.micros() == (end - created).micros() }
