@@ -245,24 +245,25 @@ ten minutes takes about half a second and 4 MB.
 
 ## What's proved, and what's tested
 
-[src/meaning.stet](src/meaning.stet) defines each measure one microsecond at a time, from the
-updates that a history holds. For every history, view and window, it's proved that:
+[src/meaning.stet](src/meaning.stet) defines what `measure` should report, one microsecond at a
+time. For every history, view and window, it's proved that:
 
 - The accumulated age, the peak and the time over the limit are exactly those of the oldest input's
   newest arrived update, and the average is right to the nearest microsecond.
 - Production is the age that instant delivery would leave. Production and delivery are never
   negative, and add up exactly, both as totals and as averages.
-- The unknown time is exactly the time before the first update, for the view and for each source.
+- A source is unknown exactly until its first update arrives, and a view until every input's has.
 - The wasted count is the updates received less the number of times that the source got fresher.
-- Each input is blamed for exactly the time in which it was the oldest, and none is blamed for
-  longer than the one that's named. On a tie, that's the first of them that you named.
+- Each input is blamed for exactly the time in which it was the oldest. `most_to_blame` is the one
+  that's blamed for longest, or on a tie, the first of them that you named.
 - `sources` lists just the inputs that you named, once each, in the order that you first named them.
-- Recording adds just that update, to just that source. A call is refused exactly when the table
-  above says so, and then changes nothing. `InvalidQuery` names the first fault in the table's order,
-  and `ArrivedBeforeCreated` holds the update that was refused.
+- Recording adds just that update, to just that source.
+- A call is refused exactly when [the table of calls](#the-calls) says so, and then changes nothing.
+  `InvalidQuery` names the first fault in the table's order, and `ArrivedBeforeCreated` holds the
+  update that was refused.
 - Every call ends, and none panics. No arithmetic overflows.
 
-[proved.stet](proved.stet) proves these laws of the real calls:
+[proved.stet](proved.stet) also proves these laws of `measure`:
 
 - No report contradicts itself. Known and unknown time add up to the window, and there's an age and
   an input to blame exactly when some time is known. The average is never above the peak, and there's
@@ -271,11 +272,12 @@ updates that a history holds. For every history, view and window, it's proved th
   between zero and `received`.
 - The same `record` and `record_undelivered` calls, in any order, give the same report in every
   field.
-- Recording an update that's no newer than one which is held, and had arrived by then, adds exactly
-  one to its source's `received` and `wasted` in a window that it arrives in, and to no other count.
-  The total, average and peak age, the time over the limit, the unknown time and the blame stay as
-  they were. It can move age from production to delivery, but never the other way.
-- The same goes for an undelivered update, except that it adds to no count.
+- An update improves nothing if it's undelivered, or if its source had delivered one at least as new
+  by the time that it arrived. Recording it doesn't change the total, average or peak age, the time
+  over the limit, the unknown time or the blame. It can move age from production to delivery, but
+  never back.
+- If such an update arrives in the window, it adds one to its source's `received` and `wasted`. It
+  changes no other count.
 - Cut a window anywhere, and its two parts add up to the whole in every time, total and count, for
   the view and for each source. The whole's peak is the higher of theirs.
 
@@ -285,9 +287,9 @@ every call of `list_breaches`, it's proved that:
 - It's refused exactly when `measure` is, for the same reason. It ends, and doesn't panic.
 - Every microsecond over the limit is in exactly one breach, and no other is in any. The breaches
   are in order, none is empty, and no two touch.
-- Every field of each breach and of the report is what the tables above say. An input's time for the
-  window is stated as all its time over the limit while the view is known. That this is the sum of
-  its times in the breaches is only tested.
+- Every field of each breach and of the report is what [their tables](#breaches) say. In the report,
+  an input is charged with all its time over the limit while the view is known. That this equals the
+  sum of its charges in the breaches is only tested.
 - Production and delivery add up exactly to each time over the limit, and neither is negative.
 - The breaches' lengths add up exactly to the time over the limit that `measure` gives, and the two
   calls give the same unknown time.
@@ -305,8 +307,8 @@ For any mix of `record`, `record_undelivered` and `forget_before` calls, it's pr
 - Any other window gets the same report and the same list of breaches, in every field, as it does
   from a history that was given the same updates and never forgot.
 - Just after forgetting, a source holds the arrivals and creations of its updates that aren't old,
-  and at most one more arrival and two more creations. That bounds the number of entries. The bytes
-  and the time that they take were only measured.
+  and at most one more arrival and two more creations. That limits what each source holds, but not
+  the number of sources. Memory in bytes and the time that a call takes were only measured.
 
 Where the proofs stop:
 
@@ -314,6 +316,8 @@ Where the proofs stop:
   They assume the claims of Stet's standard library.
 - They take your timestamps as true. Clock skew is only noticed if it puts an arrival before its
   creation.
+- They only know of the updates that you've recorded. If one that's lost or on its way is left out,
+  its gap counts as production, though the fault is in delivery.
 - They show that the code follows the definitions, and not that those are the ones you want.
   [NOTES.md](NOTES.md) has the readings of the spec that were chosen.
 - Averages, `most_to_blame` and `culprit` don't add up across windows. Work them out from the added
