@@ -185,44 +185,75 @@ about three times as long, and 360 MB.
 
 ## Forgetting
 
-A monitor that stays up should call `forget_before` regularly. This one keeps ten minutes. It makes
-up its clock and its updates, so that it gets through three days at once.
+A monitor that stays up should call `forget_before` regularly. This live loop keeps ten minutes, and
+reports every minute. It makes up its clock and its updates, so that it runs at once. It's also in
+[demo/monitor.stet](demo/monitor.stet).
 
 ```stet
 import local/staleness { History }
 
-fn main() {
-  began = Moment.from_seconds(1_800_000_000)
+const began = Moment.from_seconds(1_800_000_000)
+const limit = 30s
 
-  // Stock is sent once, and then goes quiet.
-  var history = History.new()
-  history.record("stock", created: began, arrived: began)
+data Update { source: Text, created: Moment, arrived: Moment }
 
-  for second in 1..=3 * 86_400 {
-    now = began + second * 1s
-    history.record("prices", created: now - 1s, arrived: now)
-    if second % 60 != 0 { continue }
+// Each minute, records the updates that `fetch` has for it, and reports on a view.
+fn monitor(edit history: History, view: [Str], minutes: Int, fetch: fn(Int) -> List<Update>) {
+  for minute in 1..=minutes {
+    now = began + minute * 1m
+    for update in fetch(minute) {
+      history.record(update.source, update.created, update.arrived)
+    }
 
     // The window ends one delay ago, and the cutoff stays behind its start.
     end = now - 1s
-    report = history.measure(["prices", "stock"], start: end - 1m, end, limit: 30s)
+    start = end - 1m
+    report = history.measure(view, start, end, limit)
     history.forget_before(now - 10m)
 
-    if second % 86_400 == 0 and report.most_to_blame is some(name) {
-      Console.print("day {second / 86_400}: too old for {report.over_limit}, because of {name}")
+    label = "{start - began} to {end - began}"
+    if report.most_to_blame is some(name) {
+      Console.print("{label}: too old for {report.over_limit}, because of {name}")
+    }
+  }
+}
+
+// Prices are sent every second. Stock is sent every 20s for ten minutes, and then goes quiet.
+fn made_up_updates(minute: Int) -> List<Update> {
+  var updates = List<Update>()
+  for second in (minute - 1) * 60..minute * 60 {
+    created = began + second * 1s
+    updates.push(Update { source: "prices", created, arrived: created + 1s })
+    if second % 20 == 0 and minute <= 10 {
+      updates.push(Update { source: "stock", created, arrived: created })
     }
   }
 
-  _ = history.measure(["prices"], start: began, end: began + 1m, limit: 30s) catch refusal {
+  updates
+}
+
+fn main() {
+  var history = History.new()
+  monitor(edit history, ["prices", "stock"], minutes: 12, fetch: made_up_updates)
+  _ = history.measure(["prices"], start: began, end: began + 1m, limit) catch refusal {
     Console.print("{refusal}")
   }
 }
 ```
 
 ```text
-day 1: too old for 60s, because of stock
-day 2: too old for 60s, because of stock
-day 3: too old for 60s, because of stock
+-1s to 59s: too old for 0s, because of stock
+59s to 119s: too old for 0s, because of stock
+119s to 179s: too old for 0s, because of stock
+179s to 239s: too old for 0s, because of stock
+239s to 299s: too old for 0s, because of stock
+299s to 359s: too old for 0s, because of stock
+359s to 419s: too old for 0s, because of stock
+419s to 479s: too old for 0s, because of stock
+479s to 539s: too old for 0s, because of stock
+539s to 599s: too old for 0s, because of stock
+599s to 659s: too old for 49s, because of stock
+659s to 719s: too old for 60s, because of stock
 the window starts before the history's cutoff
 ```
 

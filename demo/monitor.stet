@@ -1,0 +1,49 @@
+import staleness { History }
+
+const began = Moment.from_seconds(1_800_000_000)
+const limit = 30s
+
+data Update { source: Text, created: Moment, arrived: Moment }
+
+// Each minute, records the updates that `fetch` has for it, and reports on a view.
+fn monitor(edit history: History, view: [Str], minutes: Int, fetch: fn(Int) -> List<Update>) {
+  for minute in 1..=minutes {
+    now = began + minute * 1m
+    for update in fetch(minute) {
+      history.record(update.source, update.created, update.arrived)
+    }
+
+    // The window ends one delay ago, and the cutoff stays behind its start.
+    end = now - 1s
+    start = end - 1m
+    report = history.measure(view, start, end, limit)
+    history.forget_before(now - 10m)
+
+    label = "{start - began} to {end - began}"
+    if report.most_to_blame is some(name) {
+      Console.print("{label}: too old for {report.over_limit}, because of {name}")
+    }
+  }
+}
+
+// Prices are sent every second. Stock is sent every 20s for ten minutes, and then goes quiet.
+fn made_up_updates(minute: Int) -> List<Update> {
+  var updates = List<Update>()
+  for second in (minute - 1) * 60..minute * 60 {
+    created = began + second * 1s
+    updates.push(Update { source: "prices", created, arrived: created + 1s })
+    if second % 20 == 0 and minute <= 10 {
+      updates.push(Update { source: "stock", created, arrived: created })
+    }
+  }
+
+  updates
+}
+
+fn main() {
+  var history = History.new()
+  monitor(edit history, ["prices", "stock"], minutes: 12, fetch: made_up_updates)
+  _ = history.measure(["prices"], start: began, end: began + 1m, limit) catch refusal {
+    Console.print("{refusal}")
+  }
+}
