@@ -1,13 +1,7 @@
 # Notes
 
 ## Open questions about the spec
-- Should forgetting drop a source's newest old update too? The ticket says that old updates are
-  forgotten, but a quiet source would then look unknown, and its breach would vanish, against rules
-  1, 4 and 9. So each source keeps its newest old arrival, and its newest creation before the
-  cutoff.
-- Should there be a way to retire a source? For the same reason, no source is ever forgotten. So
-  rule 16 takes a steady load to have a fixed set of names, and a monitor that keeps using new ones
-  grows.
+None.
 
 ## Rules that must always hold
 1. The age at each moment is that of the newest update that had arrived by then.
@@ -38,7 +32,9 @@
 15. Forgetting changes no answer for a window that starts at the cutoff or later, whether its
     updates were recorded before the call or after it.
 16. A monitor with a steady load, which regularly forgets all but its last few minutes, doesn't keep
-    growing.
+    growing. A steady load means a fixed set of names, with clocks that are about right.
+17. Each source keeps its newest old arrival, and its newest creation before the cutoff.
+18. No source is ever retired.
 
 ## Other rules
 - Averages are rounded to the nearest microsecond, and a half is rounded up. The delivery average
