@@ -1,4 +1,5 @@
 // monitor.stet is the README's live loop, which users copy.
+import random
 import system { FakeLog, FakeStdout }
 
 const readme: [u8] = embed "../README.md"
@@ -48,5 +49,65 @@ test "the cause is the input that was over the limit, and not the one that's usu
   expect said(lines, 59) == ["too old for 7s, because of prices"]
   for start in [-1, 119] {
     expect not said(lines, start).any(line => line.contains("because"))
+  }
+}
+
+const drawn_minutes = 4
+
+// Each source starts late or early, and has its own rate and delays, and one outage.
+fn drawn_updates(edit rng: random.Rng) -> List<Update> {
+  var updates = List<Update>()
+  for source in ["a", "b", "c"] {
+    period = 1 + rng.below(40)
+    longest_delay = rng.below(15)
+    outage = rng.below(240)
+    outage_end = outage + rng.below(80)
+    for created in rng.below(150) - 50..drawn_minutes * 60 by period {
+      if outage <= created < outage_end { continue }
+      updates.push(update(source, created, created + rng.below(longest_delay + 1)))
+    }
+  }
+
+  updates
+}
+
+// A name may be repeated, and "silent" never sends anything.
+fn drawn_view(edit rng: random.Rng) -> List<Text> {
+  names: List<Text> = ["a", "b", "c", "a", "b", "c", "silent"]
+  List.filled_by(1 + rng.below(4), _ => names[rng.below(names.size)])
+}
+
+// A source's age as a second starts, worked out without the package.
+fn age(updates: [Update], source: Str, second: Int) -> Duration? {
+  now = began + second * 1s
+  updates
+    .filter(one => one.source == source and one.arrived <= now)
+    .map(one => now - one.created)
+    .min()
+}
+
+// The seconds of a minute in which one of these inputs is over the limit, and the view is known.
+fn seconds_over(updates: [Update], inputs: [Str], view: [Str], start: Int) -> Int {
+  List.filled_by(60, n => start + n).count(second => {
+    view.all(name => age(updates, name, second) is not none)
+      and inputs.any(name => age(updates, name, second) is some(own) and own >= limit)
+  })
+}
+
+test "a cause is named just when there's a breach, and was over the limit for longest" (seed: u64) {
+  var rng = random.new(seed)
+  updates = drawn_updates(edit rng)
+  view = drawn_view(edit rng)
+  lines = run(view, updates, drawn_minutes)
+  for minute in 0..drawn_minutes {
+    start = minute * 60 - 1
+    causes = said(lines, start).filter(line => line.contains("because"))
+    over = seconds_over(updates, view, view, start)
+    if over == 0 {
+      expect causes.is_empty()
+    } else {
+      worst = try view.max_by(name => seconds_over(updates, [name], view, start))
+      expect causes == ["too old for {over}s, because of {worst}"]
+    }
   }
 }
