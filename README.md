@@ -208,12 +208,12 @@ fn monitor(edit history: History, view: [Str], minutes: Int, fetch: fn(Int) -> L
     // The window ends one delay ago, and the cutoff stays behind its start.
     end = now - 1s
     start = end - 1m
-    report = history.measure(view, start, end, limit)
+    report = history.list_breaches(view, start, end, limit)
     history.forget_before(now - 10m)
 
     label = "{start - began} to {end - began}"
-    if report.most_to_blame is some(name) {
-      Console.print("{label}: too old for {report.over_limit}, because of {name}")
+    if report.culprit is some(name) {
+      Console.print("{label}: too old for {report.over_limit.total}, because of {name}")
     }
   }
 }
@@ -242,16 +242,6 @@ fn main() {
 ```
 
 ```text
--1s to 59s: too old for 0s, because of stock
-59s to 119s: too old for 0s, because of stock
-119s to 179s: too old for 0s, because of stock
-179s to 239s: too old for 0s, because of stock
-239s to 299s: too old for 0s, because of stock
-299s to 359s: too old for 0s, because of stock
-359s to 419s: too old for 0s, because of stock
-419s to 479s: too old for 0s, because of stock
-479s to 539s: too old for 0s, because of stock
-539s to 599s: too old for 0s, because of stock
 599s to 659s: too old for 49s, because of stock
 659s to 719s: too old for 60s, because of stock
 the window starts before the history's cutoff

@@ -16,12 +16,12 @@ fn monitor(edit history: History, view: [Str], minutes: Int, fetch: fn(Int) -> L
     // The window ends one delay ago, and the cutoff stays behind its start.
     end = now - 1s
     start = end - 1m
-    report = history.measure(view, start, end, limit)
+    report = history.list_breaches(view, start, end, limit)
     history.forget_before(now - 10m)
 
     label = "{start - began} to {end - began}"
-    if report.most_to_blame is some(name) {
-      Console.print("{label}: too old for {report.over_limit}, because of {name}")
+    if report.culprit is some(name) {
+      Console.print("{label}: too old for {report.over_limit.total}, because of {name}")
     }
   }
 }
