@@ -111,3 +111,14 @@ test "a cause is named just when there's a breach, and was over the limit for lo
     }
   }
 }
+
+test "a misspelled input is named, and the view is reported as unknown" {
+  lines = run(["prices", "stok"], [update("prices", 0, 1)], 2)
+  expect said(lines, 59) == ["unknown for 60s, waiting for stok"]
+}
+
+test "a minute with both unknown time and a breach reports both" {
+  lines = run(["prices", "stock"], [update("prices", 0, 1), update("stock", 100, 100)], 2)
+  expect said(lines, 59)
+    == ["unknown for 41s, waiting for stock", "too old for 19s, because of prices"]
+}
