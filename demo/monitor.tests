@@ -122,3 +122,28 @@ test "a minute with both unknown time and a breach reports both" {
   expect said(lines, 59)
     == ["unknown for 41s, waiting for stock", "too old for 19s, because of prices"]
 }
+
+test "unknown time is always reported, and only a minute with none can be good news" (seed: u64) {
+  var rng = random.new(seed)
+  updates = drawn_updates(edit rng)
+  view = drawn_view(edit rng)
+  lines = run(view, updates, drawn_minutes)
+  for minute in 0..drawn_minutes {
+    start = minute * 60 - 1
+    var unknown = 0, missing = List<Text>()
+    for second in start..start + 60 {
+      absent = view.filter(name => age(updates, name, second) is none)
+      if not absent.is_empty() { unknown += 1 }
+      for name in absent { missing.push_unique(name) }
+    }
+
+    rest = said(lines, start).filter(line => not line.contains("because"))
+    if unknown > 0 {
+      expect rest == ["unknown for {unknown}s, waiting for {missing.join(", ")}"]
+    } else if seconds_over(updates, view, view, start) > 0 {
+      expect rest.is_empty()
+    } else {
+      expect rest == ["within the limit"]
+    }
+  }
+}
