@@ -35,7 +35,8 @@ None.
     growing. A steady load means a fixed set of names, with clocks that are about right.
 17. Each source keeps its newest old arrival, and its newest creation before the cutoff.
 18. No source is ever retired.
-19. README.md's live loop never names as the cause an input that wasn't over the limit.
+19. README.md's live loop never names as the cause an input that wasn't over the limit, and never
+    passes off unknown time as good news.
 
 ## Other rules
 - Averages are rounded to the nearest microsecond, and a half is rounded up. The delivery average

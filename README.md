@@ -212,8 +212,16 @@ fn monitor(edit history: History, view: [Str], minutes: Int, fetch: fn(Int) -> L
     history.forget_before(now - 10m)
 
     label = "{start - began} to {end - began}"
+    if report.unknown > 0s {
+      sources = history.measure(view, start, end, limit).sources
+      missing = sources.filter(source => source.unknown > 0s).map(source => source.name)
+      Console.print("{label}: unknown for {report.unknown}, waiting for {missing.join(", ")}")
+    }
+
     if report.culprit is some(name) {
       Console.print("{label}: too old for {report.over_limit.total}, because of {name}")
+    } else if report.unknown == 0s {
+      Console.print("{label}: within the limit")
     }
   }
 }
@@ -242,10 +250,23 @@ fn main() {
 ```
 
 ```text
+-1s to 59s: unknown for 2s, waiting for prices, stock
+59s to 119s: within the limit
+119s to 179s: within the limit
+179s to 239s: within the limit
+239s to 299s: within the limit
+299s to 359s: within the limit
+359s to 419s: within the limit
+419s to 479s: within the limit
+479s to 539s: within the limit
+539s to 599s: within the limit
 599s to 659s: too old for 49s, because of stock
 659s to 719s: too old for 60s, because of stock
 the window starts before the history's cutoff
 ```
+
+No breach is counted while a view is unknown, so one silent or misspelled input hides the others'
+breaches. That's why the loop reports unknown time, and names each input that it's waiting for.
 
 **A window that starts at the cutoff or later gets the answer that it would have had anyway.** One
 that starts before it is refused with `:starts_before_cutoff`, even if it's empty, whichever inputs

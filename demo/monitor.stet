@@ -20,8 +20,16 @@ fn monitor(edit history: History, view: [Str], minutes: Int, fetch: fn(Int) -> L
     history.forget_before(now - 10m)
 
     label = "{start - began} to {end - began}"
+    if report.unknown > 0s {
+      sources = history.measure(view, start, end, limit).sources
+      missing = sources.filter(source => source.unknown > 0s).map(source => source.name)
+      Console.print("{label}: unknown for {report.unknown}, waiting for {missing.join(", ")}")
+    }
+
     if report.culprit is some(name) {
       Console.print("{label}: too old for {report.over_limit.total}, because of {name}")
+    } else if report.unknown == 0s {
+      Console.print("{label}: within the limit")
     }
   }
 }
