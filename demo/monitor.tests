@@ -147,3 +147,16 @@ test "unknown time is always reported, and only a minute with none can be good n
     }
   }
 }
+
+test "a sender's fast clock neither stops the loop nor makes a breach" {
+  updates = List.filled_by(3600, second => {
+    sent = began + second * 1s
+    created = if second < 600 { sent } else { sent + 50ms }
+    Update { source: "prices", created, arrived: sent + 20ms }
+  })
+
+  lines = run(["prices"], updates, 60)
+  expect not lines.any(line => line.contains("too old"))
+  expect said(lines, 539) == ["within the limit"]
+  expect said(lines, 3539) == ["within the limit", "updates corrected so far: 3000"]
+}
