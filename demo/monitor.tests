@@ -160,3 +160,28 @@ test "a sender's fast clock neither stops the loop nor makes a breach" {
   expect said(lines, 539) == ["within the limit"]
   expect said(lines, 3539) == ["within the limit", "updates corrected so far: 3000"]
 }
+
+test "however far ahead an update is stamped, it counts as created when it arrived" (seed: u64) {
+  var rng = random.new(seed)
+  var updates = drawn_updates(edit rng), stamped = List<Update>()
+  leads = [1us, 1ms, 45s, 365 * 24h]
+  for edit one in updates {
+    if rng.below(3) == 0 {
+      one.created = one.arrived
+      stamped.push(Update { ..one, created: one.arrived + leads[rng.below(leads.size)] })
+    } else {
+      stamped.push(one)
+    }
+  }
+
+  view = drawn_view(edit rng)
+  lines = run(view, stamped, drawn_minutes)
+  with_right_clocks = run(view, updates, drawn_minutes)
+  for minute in 1..=drawn_minutes {
+    start = minute * 60 - 61
+    var expected = said(with_right_clocks, start)
+    count = stamped.count(one => one.created > one.arrived and minute_of(one) <= minute)
+    if count > 0 { expected.push("updates corrected so far: {count}") }
+    expect said(lines, start) == expected
+  }
+}
