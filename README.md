@@ -56,7 +56,7 @@ that overtake each other. Build and run it with `stet run demo/main.stet`.
 | Call | What it does |
 |-|-|
 | `History.new()` | Starts an empty history. |
-| `record(source, created, arrived)` | Adds an update, in any order. It fails with `ArrivedBeforeCreated` if `arrived` is before `created`, so correct any known clock skew first. |
+| `record(source, created, arrived)` | Adds an update, in any order. It fails with `ArrivedBeforeCreated` if `arrived` is before `created`, so correct any known clock skew first. [The live loop](#forgetting) shows what to do about the rest. |
 | `record_undelivered(source, created)` | Adds an update that was lost or is still on its way. If you leave these out, their gaps look like slow production. If it arrives later, `record` it too. |
 | `measure(inputs, start, end, limit)` | Reports on a view of the named sources, from `start` up to but not including `end`. It fails with `InvalidQuery` if there are no inputs, `end` is before `start`, the limit is negative, or `start` is before the history's cutoff. |
 | `list_breaches(inputs, start, end, limit)` | Lists [each time that the view was over the limit](#breaches), and its cause. It takes the same query as `measure`, and fails in the same way. |
@@ -199,10 +199,15 @@ data Update { source: Text, created: Moment, arrived: Moment }
 
 // Each minute, records the updates that `fetch` has for it, and reports on a view.
 fn monitor(edit history: History, view: [Str], minutes: Int, fetch: fn(Int) -> List<Update>) {
+  var corrected = 0
   for minute in 1..=minutes {
     now = began + minute * 1m
     for update in fetch(minute) {
-      history.record(update.source, update.created, update.arrived)
+      history.record(update.source, update.created, update.arrived) catch _ {
+        // The sender's clock is fast. Dropping the update could make a false breach.
+        history.record(update.source, created: update.arrived, arrived: update.arrived)
+        corrected += 1
+      }
     }
 
     // The window ends one delay ago, and the cutoff stays behind its start.
@@ -223,17 +228,23 @@ fn monitor(edit history: History, view: [Str], minutes: Int, fetch: fn(Int) -> L
     } else if report.unknown == 0s {
       Console.print("{label}: within the limit")
     }
+
+    if corrected > 0 {
+      Console.print("{label}: updates corrected so far: {corrected}")
+    }
   }
 }
 
-// Prices are sent every second. Stock is sent every 20s for ten minutes, and then goes quiet.
+// Prices are sent every second, by a clock that's 2s fast in the twelfth minute. Stock is sent
+// every 20s for ten minutes, and then goes quiet.
 fn made_up_updates(minute: Int) -> List<Update> {
   var updates = List<Update>()
   for second in (minute - 1) * 60..minute * 60 {
-    created = began + second * 1s
-    updates.push(Update { source: "prices", created, arrived: created + 1s })
+    sent = began + second * 1s
+    stamp = if minute == 12 { sent + 2s } else { sent }
+    updates.push(Update { source: "prices", created: stamp, arrived: sent + 1s })
     if second % 20 == 0 and minute <= 10 {
-      updates.push(Update { source: "stock", created, arrived: created })
+      updates.push(Update { source: "stock", created: sent, arrived: sent })
     }
   }
 
@@ -262,11 +273,20 @@ fn main() {
 539s to 599s: within the limit
 599s to 659s: too old for 49s, because of stock
 659s to 719s: too old for 60s, because of stock
+659s to 719s: updates corrected so far: 60
 the window starts before the history's cutoff
 ```
 
 No breach is counted while a view is unknown, so one silent or misspelled input hides the others'
 breaches. That's why the loop reports unknown time, and names each input that it's waiting for.
+
+`record` refuses an update that's stamped after its arrival. Its true creation time can't be known,
+so the loop records it as created when it arrived, and counts it. That has limits:
+
+- A fast clock makes ages look too low, and so can hide a breach. A corrected update seems to have
+  taken no time, and a clock that's ahead by no more than the delay isn't noticed at all.
+- `record_undelivered` has no arrival to check. An undelivered update that's dated ahead is kept
+  until the cutoff passes it, so a clock that's far ahead makes the history grow.
 
 **A window that starts at the cutoff or later gets the answer that it would have had anyway.** One
 that starts before it is refused with `:starts_before_cutoff`, even if it's empty, whichever inputs

@@ -7,10 +7,15 @@ data Update { source: Text, created: Moment, arrived: Moment }
 
 // Each minute, records the updates that `fetch` has for it, and reports on a view.
 fn monitor(edit history: History, view: [Str], minutes: Int, fetch: fn(Int) -> List<Update>) {
+  var corrected = 0
   for minute in 1..=minutes {
     now = began + minute * 1m
     for update in fetch(minute) {
-      history.record(update.source, update.created, update.arrived)
+      history.record(update.source, update.created, update.arrived) catch _ {
+        // The sender's clock is fast. Dropping the update could make a false breach.
+        history.record(update.source, created: update.arrived, arrived: update.arrived)
+        corrected += 1
+      }
     }
 
     // The window ends one delay ago, and the cutoff stays behind its start.
@@ -31,17 +36,23 @@ fn monitor(edit history: History, view: [Str], minutes: Int, fetch: fn(Int) -> L
     } else if report.unknown == 0s {
       Console.print("{label}: within the limit")
     }
+
+    if corrected > 0 {
+      Console.print("{label}: updates corrected so far: {corrected}")
+    }
   }
 }
 
-// Prices are sent every second. Stock is sent every 20s for ten minutes, and then goes quiet.
+// Prices are sent every second, by a clock that's 2s fast in the twelfth minute. Stock is sent
+// every 20s for ten minutes, and then goes quiet.
 fn made_up_updates(minute: Int) -> List<Update> {
   var updates = List<Update>()
   for second in (minute - 1) * 60..minute * 60 {
-    created = began + second * 1s
-    updates.push(Update { source: "prices", created, arrived: created + 1s })
+    sent = began + second * 1s
+    stamp = if minute == 12 { sent + 2s } else { sent }
+    updates.push(Update { source: "prices", created: stamp, arrived: sent + 1s })
     if second % 20 == 0 and minute <= 10 {
-      updates.push(Update { source: "stock", created, arrived: created })
+      updates.push(Update { source: "stock", created: sent, arrived: sent })
     }
   }
 
