@@ -19,19 +19,19 @@ fn update(source: Str, created: Int, arrived: Int) -> Update {
   Update { source, created: began + created * 1s, arrived: began + arrived * 1s }
 }
 
-// The lines that the loop prints, if it's given each update in the minute in which it arrives.
-fn run(view: [Str], updates: [Update], minutes: Int) -> List<Text> {
+// The lines that the loop prints, if it reads the updates from a log that's `lag` behind.
+fn run(view: [Str], updates: [Update], minutes: Int, lag: Duration = 0s) -> List<Text> {
   var history = History.new(), stdout = FakeStdout.new()
   with Console = edit stdout {
-    monitor(edit history, view, minutes, minute => updates.filter(one => minute_of(one) == minute))
+    monitor(edit history, view, minutes, minute => {
+      updates.filter(one => minute_of(one.arrived + lag) == minute)
+    })
   }
 
   stdout.out.utf8_lossy().lines().map(line => "{line}")
 }
 
-fn minute_of(update: Update) -> Int {
-  max((update.arrived - began).micros().ceil_div(1m.micros()), 1)
-}
+fn minute_of(moment: Moment) -> Int { max((moment - began).micros().ceil_div(1m.micros()), 1) }
 
 // What the lines say about the minute that starts at this second.
 fn said(lines: [Text], start: Int) -> List<Text> {
@@ -180,8 +180,15 @@ test "however far ahead an update is stamped, it counts as created when it arriv
   for minute in 1..=drawn_minutes {
     start = minute * 60 - 61
     var expected = said(with_right_clocks, start)
-    count = stamped.count(one => one.created > one.arrived and minute_of(one) <= minute)
+    count = stamped.count(one => one.created > one.arrived and minute_of(one.arrived) <= minute)
     if count > 0 { expected.push("updates corrected so far: {count}") }
     expect said(lines, start) == expected
   }
+}
+
+test "a log that's a minute behind makes no false breach" {
+  updates = List.filled_by(600, second => update("feed", second, second + 1))
+  lines = run(["feed"], updates, 10, lag: 1m)
+  expect not lines.any(line => line.contains("too old"))
+  expect lines.last() == "479s to 539s: within the limit"
 }
