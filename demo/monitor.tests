@@ -94,22 +94,23 @@ fn seconds_over(updates: [Update], inputs: [Str], view: [Str], start: Int) -> In
   })
 }
 
+fn expect_right_cause(lines: [Text], updates: [Update], view: [Str], start: Int) {
+  causes = said(lines, start).filter(line => line.contains("because"))
+  over = seconds_over(updates, view, view, start)
+  if over == 0 {
+    expect causes.is_empty()
+  } else {
+    worst = view.max_by(name => seconds_over(updates, [name], view, start)) else panic("no inputs")
+    expect causes == ["too old for {over}s, because of {worst}"]
+  }
+}
+
 test "a cause is named just when there's a breach, and was over the limit for longest" (seed: u64) {
   var rng = random.new(seed)
   updates = drawn_updates(edit rng)
   view = drawn_view(edit rng)
   lines = run(view, updates, drawn_minutes)
-  for minute in 0..drawn_minutes {
-    start = minute * 60 - 1
-    causes = said(lines, start).filter(line => line.contains("because"))
-    over = seconds_over(updates, view, view, start)
-    if over == 0 {
-      expect causes.is_empty()
-    } else {
-      worst = try view.max_by(name => seconds_over(updates, [name], view, start))
-      expect causes == ["too old for {over}s, because of {worst}"]
-    }
-  }
+  for minute in 0..drawn_minutes { expect_right_cause(lines, updates, view, minute * 60 - 1) }
 }
 
 test "a misspelled input is named, and the view is reported as unknown" {
@@ -123,28 +124,31 @@ test "a minute with both unknown time and a breach reports both" {
     == ["unknown for 41s, waiting for stock", "too old for 19s, because of prices"]
 }
 
+fn expect_right_unknown_time(lines: [Text], updates: [Update], view: [Str], start: Int) {
+  var unknown = 0, missing = List<Text>()
+  for second in start..start + 60 {
+    absent = view.filter(name => age(updates, name, second) is none)
+    if not absent.is_empty() { unknown += 1 }
+    for name in absent { missing.push_unique(name) }
+  }
+
+  rest = said(lines, start).filter(line => not line.contains("because"))
+  if unknown > 0 {
+    expect rest == ["unknown for {unknown}s, waiting for {missing.join(", ")}"]
+  } else if seconds_over(updates, view, view, start) > 0 {
+    expect rest.is_empty()
+  } else {
+    expect rest == ["within the limit"]
+  }
+}
+
 test "unknown time is always reported, and only a minute with none can be good news" (seed: u64) {
   var rng = random.new(seed)
   updates = drawn_updates(edit rng)
   view = drawn_view(edit rng)
   lines = run(view, updates, drawn_minutes)
   for minute in 0..drawn_minutes {
-    start = minute * 60 - 1
-    var unknown = 0, missing = List<Text>()
-    for second in start..start + 60 {
-      absent = view.filter(name => age(updates, name, second) is none)
-      if not absent.is_empty() { unknown += 1 }
-      for name in absent { missing.push_unique(name) }
-    }
-
-    rest = said(lines, start).filter(line => not line.contains("because"))
-    if unknown > 0 {
-      expect rest == ["unknown for {unknown}s, waiting for {missing.join(", ")}"]
-    } else if seconds_over(updates, view, view, start) > 0 {
-      expect rest.is_empty()
-    } else {
-      expect rest == ["within the limit"]
-    }
+    expect_right_unknown_time(lines, updates, view, minute * 60 - 1)
   }
 }
 
@@ -191,4 +195,23 @@ test "a log that's a minute behind makes no false breach" {
   lines = run(["feed"], updates, 10, lag: 1m)
   expect not lines.any(line => line.contains("too old"))
   expect lines.last() == "479s to 539s: within the limit"
+}
+
+test "however far behind the log is, each minute is reported as it really was" (seed: u64) {
+  var rng = random.new(seed)
+  updates = drawn_updates(edit rng)
+  view = drawn_view(edit rng)
+
+  // It may be further behind than the ten minutes that the loop keeps.
+  lag = rng.below(each(90, 900))
+  minutes = drawn_minutes + lag / 60
+  lines = run(view, updates, minutes, lag * 1s)
+
+  var starts = lines.filter_map(line => line.cut('s').0.to_int())
+  starts.dedup()
+  expect starts == List.filled_by(minutes, minute => starts[0] + minute * 60)
+  for start in starts {
+    expect_right_cause(lines, updates, view, start)
+    expect_right_unknown_time(lines, updates, view, start)
+  }
 }
