@@ -19,7 +19,8 @@ None.
    breaches, the count that adds up is that of the new ones.
 9. Production is what would be left if every update to every input, undelivered ones included,
    arrived the instant it was created. Delivery is the rest. An update that isn't recorded yet looks
-   like slow production, so README.md advises ending a live window one delay ago.
+   like one that was never sent, so README.md advises ending a live window at least the longest
+   delay plus the longest lag in recording ago.
 10. Every moment over the limit lies in exactly one breach, and no other moment lies in any. No
     breach is empty, and no two touch. Their lengths add up exactly to the time over the limit that
     measuring gives.
@@ -37,6 +38,9 @@ None.
 18. No source is ever retired.
 19. README.md's live loop never names as the cause an input that wasn't over the limit, and never
     passes off unknown time as good news.
+20. In both calls, an update that's undelivered, or arrives at or after a window's end, changes only
+    the split between production and delivery. One that's created at or after the end changes
+    nothing.
 
 ## Other rules
 - Averages are rounded to the nearest microsecond, and a half is rounded up. The delivery average

@@ -66,12 +66,21 @@ A view is only as fresh as its oldest input. To measure one source, name only th
 view made of other views, name all of their sources. A name that was never recorded is a source that
 hasn't sent anything yet.
 
-**If you measure as updates come in, end the window at least your longest delay ago.** An update
-that's still on its way looks like one that was never sent, so a slow link shows up as slow
-production. With an update every second that takes 30s to arrive, the last 10s show 25s of
-production, where the true share is 0.5s. Only the split between production and delivery is
-affected, in either call, and it's settled once you've recorded every update that was created before
-`end`. A sender can use `record_undelivered` instead of waiting.
+**If you measure as updates come in, end the window at least your longest lag plus your longest
+delay ago.** The delay is from an update's creation to its arrival, and the lag is from its arrival
+until you record it, as when you read a log that's behind. In both calls:
+
+- **Ages and breaches are final once you've recorded every update that arrived before `end`,** which
+  takes one lag. So is everything else but the split between production and delivery. Until then, a
+  missing arrival can make a false breach. With an update every second, a limit of 30s and a log
+  that's a minute behind, the last minute shows a breach of about 30s that never happened.
+- **The split is final once you've also recorded every update that was created before `end`,** which
+  takes one delay more. An update that's still on its way looks like one that was never sent, so a
+  slow link shows up as slow production. With an update every second that takes 30s to arrive, the
+  last 10s show 25s of production, where the true share is 0.5s. A sender can use
+  `record_undelivered` instead of waiting out the delay, and has to for an update that's lost.
+
+So with a log that's a minute behind and a delay of 1s, end the window 61s ago.
 
 ## The report
 
@@ -194,11 +203,19 @@ import local/staleness { History }
 
 const began = Moment.from_seconds(1_800_000_000)
 const limit = 30s
+const longest_delay = 1s
 
 data Update { source: Text, created: Moment, arrived: Moment }
 
-// Each minute, records the updates that `fetch` has for it, and reports on a view.
-fn monitor(edit history: History, view: [Str], minutes: Int, fetch: fn(Int) -> List<Update>) {
+// Each minute, records the updates that `fetch` has for it, and reports on a view. `lag` is the
+// longest that `fetch` can be behind an update's arrival.
+fn monitor(
+  edit history: History,
+  view: [Str],
+  minutes: Int,
+  lag: Duration,
+  fetch: fn(Int) -> List<Update>,
+) {
   var corrected = 0
   for minute in 1..=minutes {
     now = began + minute * 1m
@@ -210,11 +227,11 @@ fn monitor(edit history: History, view: [Str], minutes: Int, fetch: fn(Int) -> L
       }
     }
 
-    // The window ends one delay ago, and the cutoff stays behind its start.
-    end = now - 1s
+    // The window ends where the answers are final, and the cutoff stays behind its start.
+    end = now - lag - longest_delay
     start = end - 1m
     report = history.list_breaches(view, start, end, limit)
-    history.forget_before(now - 10m)
+    history.forget_before(end - 10m)
 
     label = "{start - began} to {end - began}"
     if report.unknown > 0s {
@@ -253,7 +270,7 @@ fn made_up_updates(minute: Int) -> List<Update> {
 
 fn main() {
   var history = History.new()
-  monitor(edit history, ["prices", "stock"], minutes: 12, fetch: made_up_updates)
+  monitor(edit history, ["prices", "stock"], minutes: 12, lag: 0s, fetch: made_up_updates)
   _ = history.measure(["prices"], start: began, end: began + 1m, limit) catch refusal {
     Console.print("{refusal}")
   }
@@ -379,7 +396,8 @@ Where the proofs stop:
 - They take your timestamps as true. Clock skew is only noticed if it puts an arrival before its
   creation.
 - They only know of the updates that you've recorded. If one that's lost or on its way is left out,
-  its gap counts as production, though the fault is in delivery.
+  its gap counts as production, though the fault is in delivery. If one that has arrived is left
+  out, ages can be too high, and a breach can be false.
 - They show that the code follows the definitions, and not that those are the ones you want.
   [NOTES.md](NOTES.md) has the readings of the spec that were chosen.
 - Averages, `most_to_blame` and `culprit` don't add up across windows. Work them out from the added

@@ -2,11 +2,19 @@ import staleness { History }
 
 const began = Moment.from_seconds(1_800_000_000)
 const limit = 30s
+const longest_delay = 1s
 
 data Update { source: Text, created: Moment, arrived: Moment }
 
-// Each minute, records the updates that `fetch` has for it, and reports on a view.
-fn monitor(edit history: History, view: [Str], minutes: Int, fetch: fn(Int) -> List<Update>) {
+// Each minute, records the updates that `fetch` has for it, and reports on a view. `lag` is the
+// longest that `fetch` can be behind an update's arrival.
+fn monitor(
+  edit history: History,
+  view: [Str],
+  minutes: Int,
+  lag: Duration,
+  fetch: fn(Int) -> List<Update>,
+) {
   var corrected = 0
   for minute in 1..=minutes {
     now = began + minute * 1m
@@ -18,11 +26,11 @@ fn monitor(edit history: History, view: [Str], minutes: Int, fetch: fn(Int) -> L
       }
     }
 
-    // The window ends one delay ago, and the cutoff stays behind its start.
-    end = now - 1s
+    // The window ends where the answers are final, and the cutoff stays behind its start.
+    end = now - lag - longest_delay
     start = end - 1m
     report = history.list_breaches(view, start, end, limit)
-    history.forget_before(now - 10m)
+    history.forget_before(end - 10m)
 
     label = "{start - began} to {end - began}"
     if report.unknown > 0s {
@@ -61,7 +69,7 @@ fn made_up_updates(minute: Int) -> List<Update> {
 
 fn main() {
   var history = History.new()
-  monitor(edit history, ["prices", "stock"], minutes: 12, fetch: made_up_updates)
+  monitor(edit history, ["prices", "stock"], minutes: 12, lag: 0s, fetch: made_up_updates)
   _ = history.measure(["prices"], start: began, end: began + 1m, limit) catch refusal {
     Console.print("{refusal}")
   }

@@ -23,7 +23,7 @@ fn update(source: Str, created: Int, arrived: Int) -> Update {
 fn run(view: [Str], updates: [Update], minutes: Int, lag: Duration = 0s) -> List<Text> {
   var history = History.new(), stdout = FakeStdout.new()
   with Console = edit stdout {
-    monitor(edit history, view, minutes, minute => {
+    monitor(edit history, view, minutes, lag, minute => {
       updates.filter(one => minute_of(one.arrived + lag) == minute)
     })
   }
