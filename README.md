@@ -379,6 +379,13 @@ every call of `list_breaches`, it's proved that:
 - The same `record` and `record_undelivered` calls, in any order, give the same answer in every
   field.
 
+For both calls, it's proved that recording one more update:
+
+- Changes only the split between production and delivery, if it's undelivered or arrives at or after
+  `end`.
+- Changes nothing if it's created at or after `end`, or if it arrives at or after `end` and its
+  creation was recorded already.
+
 For any mix of `record`, `record_undelivered` and `forget_before` calls, it's proved that:
 
 - The cutoff is the latest that was given, and no call moves it back. No window that starts before
@@ -404,7 +411,7 @@ Where the proofs stop:
   totals and times. The law is proved for one cut, and more follow by cutting again.
 
 Only tested: `square_seconds()`, the message of `ArrivedBeforeCreated`, the four of `InvalidQuery`,
-and that an update created at or after `end` changes nothing in what `measure` reports. The tests
+and all that the live loop prints, which is checked for drawn updates, clocks and lags. The tests
 also compare whole reports and lists of breaches with an independent slow model, run a million
 updates from up to a million sources, list a million breaches, and run a week of a monitor that
 forgets. That would show a quadratic step, but no test holds the package to the time and memory

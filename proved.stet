@@ -184,6 +184,92 @@ pub proof fn undelivered_update_improves_nothing(
   }
 }
 
+// An update that hasn't arrived when a window ends changes only the split, in either call.
+pub proof fn late_update_changes_only_the_split(
+  history: History,
+  call: Call,
+  names: [Str],
+  window: Window,
+  limit: Duration,
+) {
+  require call.misses(window)
+  claim if history.measure(names, window.start, window.end, limit) returns before {
+    after = with_call(history, call).measure(names, window.start, window.end, limit)
+    are_equally_fresh(before, after)
+      and every i, input in before.sources { wastes_more(input, after.sources[i], 0) }
+  }
+
+  claim if history.list_breaches(names, window.start, window.end, limit) returns before {
+    after = with_call(history, call).list_breaches(names, window.start, window.end, limit)
+    breach_laws.differ_only_in_split(before, after)
+  }
+
+  if with_call(history, call) returns changed {
+    a = history.inputs(names)
+    b = changed.inputs(names)
+    prove comparison.show_the_same(a, b, window)
+    if history.measure(names, window.start, window.end, limit) returns before
+        and changed.measure(names, window.start, window.end, limit) returns after {
+      comparison.same_freshness(before, after, a, b, window, limit)
+      prove every i, input in before.sources { wastes_more(input, after.sources[i], 0) } by {
+        spec extra = call.delivered(a[i].name)
+        comparison.extra_updates_are_wasted(input, after.sources[i], a[i], b[i], extra, window)
+      }
+    }
+
+    if history.list_breaches(names, window.start, window.end, limit) returns before
+        and changed.list_breaches(names, window.start, window.end, limit) returns after {
+      breach_laws.same_list_but_for_split(before, after, a, b, window, limit)
+    }
+  }
+}
+
+// An update that's created once a window has ended changes nothing, in either call. Nor does one
+// that misses the window, if its creation was recorded already.
+pub proof fn later_update_changes_nothing(
+  history: History,
+  call: Call,
+  names: [Str],
+  window: Window,
+  limit: Duration,
+) {
+  spec creation = Update { created: call.created, arrived: call.created }
+
+  require call.created >= window.end
+    or (call.misses(window) and history.source(call.source).instant.has(creation))
+
+  claim if history.measure(names, window.start, window.end, limit) returns before {
+    with_call(history, call).measure(names, window.start, window.end, limit) == before
+  }
+
+  claim if history.list_breaches(names, window.start, window.end, limit) returns before {
+    with_call(history, call).list_breaches(names, window.start, window.end, limit) == before
+  }
+
+  if with_call(history, call) returns changed {
+    a = history.inputs(names)
+    b = changed.inputs(names)
+    prove every name: Text {
+      comparison.look_alike(history.source(name), changed.source(name), window)
+    }
+
+    if history.measure(names, window.start, window.end, limit) returns before
+        and changed.measure(names, window.start, window.end, limit) returns after {
+      comparison.same_report(before, after, a, b, window, limit)
+    }
+
+    if history.list_breaches(names, window.start, window.end, limit) returns before
+        and changed.list_breaches(names, window.start, window.end, limit) returns after {
+      breach_laws.same_list(before, after, a, b, window, limit)
+    }
+  }
+}
+
+// It's undelivered, or arrives at or after the window's end.
+spec fn Call.misses(self, window: Window) -> Bool {
+  if @arrived is some(arrived) { arrived >= window.end }
+}
+
 // Two windows that are laid end to end add up to the whole, so nothing is lost or counted twice.
 pub proof fn adjacent_windows_add_up(
   history: History,
@@ -439,5 +525,10 @@ fn with_update(take history: History, source: Str, update: Update) -> History {
 
 fn with_undelivered(take history: History, source: Str, created: Moment) -> History {
   history.record_undelivered(source, created)
+  history
+}
+
+fn with_call(take history: History, call: Call) -> History {
+  make_call(edit history, call)
   history
 }

@@ -4,6 +4,7 @@ part lemmas/breach_lengths
 part lemmas/breach_consistency
 part lemmas/breach_joining
 part lemmas/breach_reordering
+part lemmas/breach_split
 
 import ./breach_meaning {
   are_charges, are_the_breaches, charged_inputs, describes_breach, has_right_totals, is_breached,
@@ -51,6 +52,33 @@ spec fn has_sound_parts(time: TimeOver) -> Bool {
   time.production >= 0s
     and time.delivery >= 0s
     and time.production.micros() + time.delivery.micros() == time.total.micros()
+}
+
+// They agree on everything but how each time is divided between production and delivery.
+pub spec fn differ_only_in_split(a: BreachReport, b: BreachReport) -> Bool {
+  a.unknown == b.unknown
+    and a.over_limit.total == b.over_limit.total
+    and a.new_breaches == b.new_breaches
+    and a.culprit == b.culprit
+    and have_same_totals(a.inputs, b.inputs)
+    and a.breaches.size == b.breaches.size
+    and every k in 0..a.breaches.size { is_same_but_for_split(a.breaches[k], b.breaches[k]) }
+}
+
+spec fn is_same_but_for_split(a: Breach, b: Breach) -> Bool {
+  a.start == b.start
+    and a.end == b.end
+    and a.peak == b.peak
+    and a.length.total == b.length.total
+    and a.is_carried_in == b.is_carried_in
+    and a.culprit == b.culprit
+    and have_same_totals(a.inputs, b.inputs)
+}
+
+spec fn have_same_totals(a: [Charge], b: [Charge]) -> Bool {
+  a.size == b.size and every i in 0..a.size {
+    a[i].name == b[i].name and a[i].over_limit.total == b[i].over_limit.total
+  }
 }
 
 // Every time of the whole, and its number of new breaches, is the sum of the parts'.

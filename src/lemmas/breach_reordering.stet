@@ -31,13 +31,10 @@ pub proof fn same_list(
 spec fn are_alike(a: [Input], b: [Input], window: Window) -> Bool {
   first = window.start.micros() - 1
   end = window.end.micros()
-  a.size == b.size
-    and (every tick in first..end { shown(a, tick) == shown(b, tick) })
+  have_same_ages(a, b, window)
     and (every tick in first..end { shown_instantly(a, tick) == shown_instantly(b, tick) })
     and every i in 0..a.size {
-      a[i].name == b[i].name
-        and comparison.have_same_newest(a[i].source.delivered, b[i].source.delivered, window)
-        and comparison.have_same_newest(a[i].source.instant, b[i].source.instant, window)
+      comparison.have_same_newest(a[i].source.instant, b[i].source.instant, window)
     }
 }
 
@@ -49,13 +46,7 @@ proof fn views_are_alike(a: [Input], b: [Input], window: Window) {
 
   claim are_alike(a, b, window)
 
-  prove every tick in window.start.micros() - 1..window.end.micros() {
-    shown(a, tick) == shown(b, tick)
-  } by {
-    prove a.map(input => newest(input.source.delivered, tick))
-      == b.map(input => newest(input.source.delivered, tick))
-  }
-
+  ages_are_the_same(a, b, window)
   prove every tick in window.start.micros() - 1..window.end.micros() {
     shown_instantly(a, tick) == shown_instantly(b, tick)
   } by {
@@ -174,7 +165,7 @@ proof fn same_charges(
 proof fn same_charged_inputs(a: [Input], b: [Input], piece: Window, limit: Duration) {
   spec ticks = piece.ticks()
 
-  require are_alike(a, b, piece)
+  require have_same_ages(a, b, piece)
 
   claim charged_inputs(a, ticks, limit) == charged_inputs(b, ticks, limit)
 
