@@ -1,5 +1,5 @@
 // What the README advises a live monitor to do.
-import staleness { History }
+import staleness { History, TimeOver }
 
 fn at(seconds: Int) -> Moment { Moment.from_seconds(seconds) }
 
@@ -20,4 +20,55 @@ test "a window is final once its updates are recorded, and a later one may have 
   expect history.measure(["feed"], at(479), at(539), 30s) == report
   expect history.list_breaches(["feed"], at(479), at(539), 30s) == listed
   expect history.list_breaches(["feed"], at(539), at(599), 30s).breaches.is_empty()
+}
+
+// One call of `record`, or of `record_undelivered` if there's no arrival. Times are in seconds.
+data Update { source: Text, created: Int, arrived: Int? }
+
+fn record_all(edit history: History, updates: [Update]) {
+  for update in updates {
+    if update.arrived is some(arrived) {
+      history.record(update.source, at(update.created), at(arrived))
+    } else {
+      history.record_undelivered(update.source, at(update.created))
+    }
+  }
+}
+
+// What the README says to store in order to go on from a moment, which is nothing so far.
+fn to_store(_updates: [Update], _moment: Int) -> List<Update> { [] }
+
+// What the README says to do after a restart.
+fn restart(stored: [Update], _moment: Int) -> History {
+  var history = History.new()
+  record_all(edit history, stored)
+  history
+}
+
+test "a quiet source's breach outlives a restart" {
+  prices = List.filled_by(7200, t => Update { source: "prices", created: t, arrived: t + 1 })
+  stock: List<Update> = [
+    Update { source: "stock", created: 0, arrived: 0 },
+    Update { source: "stock", created: 3590, arrived: none },
+  ]
+
+  stored = to_store(stock + prices[..3600], 3600)
+  var history = restart(stored, 3600)
+  record_all(edit history, prices[3600..])
+
+  view = ["stock", "prices"]
+  report = history.measure(view, at(3600), at(7200), 30s)
+  expect report.unknown == 0s and report.age?.average == 5400s and report.age?.peak == 7200s
+  expect report.age?.average_production == 1810s and report.age?.average_delivery == 3590s
+
+  listed = history.list_breaches(view, at(3600), at(7200), 30s)
+  expect listed.breaches is [breach] and breach.is_carried_in and breach.culprit == "stock"
+  expect listed.over_limit == TimeOver { total: 3600s, production: 3580s, delivery: 20s }
+  expect listed.inputs[0].over_limit == listed.over_limit
+
+  expect history.measure(view, at(3599), at(7200), 30s) fails :starts_before_cutoff
+  expect history.list_breaches(view, at(3599), at(7200), 30s) fails :starts_before_cutoff
+
+  // Both of stock's, and the prices that arrive at 3599 and 3600.
+  expect stored.size == 4
 }
