@@ -1,4 +1,5 @@
 // What the README advises a live monitor to do.
+import random
 import staleness { History, TimeOver }
 
 fn at(seconds: Int) -> Moment { Moment.from_seconds(seconds) }
@@ -71,4 +72,47 @@ test "a quiet source's breach outlives a restart" {
 
   // Both of stock's, and the prices that arrive at 3599 and 3600.
   expect stored.size == 4
+}
+
+// The ranges are small, so that many are created or arrive just at the chosen moment.
+fn drawn_updates(edit rng: random.Rng) -> List<Update> {
+  List.filled_by(rng.below(20), _ => {
+    created = rng.below(30)
+    arrived: Int? = if rng.below(3) == 0 { none } else { created + rng.below(10) }
+    Update { source: if rng.below(2) == 0 { "a" } else { "b" }, created, arrived }
+  })
+}
+
+test "restarts change no answer from the chosen moment on, and earlier windows are refused" (
+  seed: u64,
+) {
+  var rng = random.new(seed), moment = 0
+  var unbroken = History.new(), restarted = History.new(), stored = List<Update>()
+  for _ in 0..3 {
+    moment += rng.below(10)
+    stored = to_store(stored, moment)
+    rng.shuffle(edit stored)
+    restarted = restart(stored, moment)
+
+    updates = drawn_updates(edit rng)
+    record_all(edit unbroken, updates)
+    record_all(edit restarted, updates)
+    stored.extend(updates)
+
+    views: List<List<Text>> = [["a"], ["b", "a"]]
+    for view in views {
+      for start in [at(moment), at(moment + rng.below(10))] {
+        end = start + rng.below(20) * 1s
+        limit = rng.below(10) * 1s
+        expect restarted.measure(view, start, end, limit)
+          == unbroken.measure(view, start, end, limit)
+        expect restarted.list_breaches(view, start, end, limit)
+          == unbroken.list_breaches(view, start, end, limit)
+      }
+
+      early = at(moment) - 1us
+      expect restarted.measure(view, early, at(moment), 0s) fails :starts_before_cutoff
+      expect restarted.list_breaches(view, early, at(moment), 0s) fails :starts_before_cutoff
+    }
+  }
 }
