@@ -41,6 +41,8 @@ None.
 20. In both calls, an update that's undelivered, or arrives at or after a window's end, changes only
     the split between production and delivery. One that's created at or after the end changes
     nothing.
+21. A monitor that restarts as README.md says gets the answers that it would have had, in every
+    field, for each window from the chosen moment on.
 
 ## Other rules
 - Averages are rounded to the nearest microsecond, and a half is rounded up. The delivery average

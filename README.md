@@ -322,6 +322,32 @@ aren't old. The call itself scans all that's held, so make it every so often, an
 update. With ten sources that each send once a second, measuring each minute of a week and keeping
 ten minutes takes about half a second and 4 MB.
 
+## Restarting
+
+**A history lives only in memory.** A monitor that starts again with an empty one takes a quiet
+source for unknown, and its breach vanishes. So store updates yourself, as you recorded them, with
+any correction. Choose a moment to go on from, no later than the start of the first window that
+you'll ask about, such as the `end` of the last one that you reported. For each source, you only
+need:
+
+- Every update that arrived at or after that moment, even if it was created before, and every
+  undelivered one that was created at or after it.
+- Of those that arrived before it, the one that was created last, however long ago. That isn't
+  always the last to arrive.
+- Of the undelivered ones that were created before it, the one that was created last.
+
+You can drop the rest, and do so again whenever you move the moment forward. After a restart:
+
+1. Record each stored update once in a new history, in any order, with `record` or
+   `record_undelivered` as before.
+2. Call `forget_before` with the chosen moment, so that earlier windows are refused. Otherwise
+   they'd get wrong answers, from the few updates that you kept.
+3. Record the updates from while the monitor was down, and carry on. Any that you miss can make a
+   false breach.
+
+Each window that starts at the chosen moment or later then gets the answers that it would have had,
+in every field.
+
 ## What's proved, and what's tested
 
 [src/meaning.stet](src/meaning.stet) defines what `measure` should report, one microsecond at a

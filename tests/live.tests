@@ -36,13 +36,24 @@ fn record_all(edit history: History, updates: [Update]) {
   }
 }
 
-// What the README says to store in order to go on from a moment, which is nothing so far.
-fn to_store(_updates: [Update], _moment: Int) -> List<Update> { [] }
+fn Update.is_old(self, moment: Int) -> Bool { (@arrived else @created) < moment }
+
+// What the README says to store in order to go on from a moment.
+fn to_store(updates: [Update], moment: Int) -> List<Update> {
+  var stored = updates.filter(update => not update.is_old(moment))
+  old_updates = updates.filter(update => update.is_old(moment))
+  for _, alike in old_updates.group_by(update => (update.source, update.arrived is none)) {
+    if alike.max_by(update => update.created) is some(newest) { stored.push(newest) }
+  }
+
+  stored
+}
 
 // What the README says to do after a restart.
-fn restart(stored: [Update], _moment: Int) -> History {
+fn restart(stored: [Update], moment: Int) -> History {
   var history = History.new()
   record_all(edit history, stored)
+  history.forget_before(at(moment))
   history
 }
 
