@@ -421,6 +421,10 @@ For any mix of `record`, `record_undelivered` and `forget_before` calls, it's pr
 - Just after forgetting, a source holds the arrivals and creations of its updates that aren't old,
   and at most one more arrival and two more creations. That limits what each source holds, but not
   the number of sources. Memory in bytes and the time that a call takes were only measured.
+- A new history that's given the updates which [Restarting](#restarting) lists, in any order, gets
+  the same report and the same list of breaches as the original, in every field. That holds for each
+  window from the chosen moment on that neither history's cutoff refuses. Picking out and storing
+  those updates is up to your code.
 
 Where the proofs stop:
 

@@ -26,15 +26,19 @@ pub fn history_after(calls: [Call]) -> History {
 
 fn make_call(edit history: History, call: Call) {
   claim history.cutoff == old history.cutoff
-  claim every name: Text {
-    history.source(name).delivered == (old history).source(name).delivered + call.delivered(name)
-      and history.source(name).instant == (old history).source(name).instant + call.instant(name)
-  }
+  claim gains(history, old history, call)
 
   if call.arrived is some(arrived) {
     history.record(call.source, call.created, arrived) catch _ {}
   } else {
     history.record_undelivered(call.source, call.created)
+  }
+}
+
+spec fn gains(after: History, before: History, call: Call) -> Bool {
+  every name: Text {
+    after.source(name).delivered == before.source(name).delivered + call.delivered(name)
+      and after.source(name).instant == before.source(name).instant + call.instant(name)
   }
 }
 
@@ -386,12 +390,15 @@ pub data Twins { forgetful: History, complete: History }
 
 pub fn twins_after(steps: [Step]) -> Twins {
   claim result.agree() and is_latest(result.forgetful.cutoff, steps)
+  claim holds_just(result.complete, accepted_calls(steps))
 
   // Just after forgetting, what's held is bounded by the recorded updates that aren't old.
   claim if steps.last() is some(:forget(_)) { result.have_just_forgotten() }
 
   var twins = Twins { forgetful: History.new(), complete: History.new() }
-  for step in steps {
+  for index, step in steps {
+    invariant holds_just(twins.complete, accepted_calls(steps[..index]))
+
     match step {
       :record(call) => twins.record(call)
       :forget(cutoff) => twins.forget_before(cutoff)
@@ -404,6 +411,7 @@ pub fn twins_after(steps: [Step]) -> Twins {
 fn Twins.record(edit self, call: Call) {
   proved require @agree()
   claim @agree() and @forgetful.cutoff == old @forgetful.cutoff
+  claim gains(@complete, old @complete, call)
 
   make_call(edit @forgetful, call)
   make_call(edit @complete, call)
@@ -515,6 +523,137 @@ pub proof fn forgetting_changes_no_breach(
 
     breach_laws.same_list(first, second, a.inputs(names), b.inputs(names), window, limit)
   }
+}
+
+// A monitor that restarts gets the answers of one that never stopped. Its steps are all those since
+// the restart: recording what it stored, forgetting, and whatever it has done since.
+pub proof fn restarting_changes_no_answer(
+  unbroken: [Step],
+  restarted: [Step],
+  moment: Moment,
+  names: [Str],
+  window: Window,
+  limit: Duration,
+) {
+  require is_enough(accepted_calls(restarted), accepted_calls(unbroken), moment)
+  require moment <= window.start
+  require every step in restarted {
+    if step is :forget(cutoff) { cutoff <= window.start }
+  }
+
+  claim if twins_after(unbroken).forgetful
+      .measure(names, window.start, window.end, limit) returns report {
+    twins_after(restarted).forgetful.measure(names, window.start, window.end, limit) == report
+  }
+
+  claim if twins_after(unbroken).forgetful
+      .list_breaches(names, window.start, window.end, limit) returns report {
+    twins_after(restarted).forgetful.list_breaches(names, window.start, window.end, limit) == report
+  }
+
+  if twins_after(unbroken) returns original and twins_after(restarted) returns rebuilt {
+    a = original.forgetful
+    b = rebuilt.forgetful
+    if a.cutoff is some(cutoff) and window.start < cutoff { return }
+    prove every name: Text {
+      comparison.look_alike(a.source(name), b.source(name), window)
+    } by {
+      spec all = original.complete.source(name)
+      spec kept = rebuilt.complete.source(name)
+      comparison.stand_in_looks_alike(a.source(name), all, a.cutoff, window)
+      comparison.stand_in_looks_alike(b.source(name), kept, b.cutoff, window)
+      enough_covers(accepted_calls(restarted), accepted_calls(unbroken), name, moment)
+      enough_has_every_arrival(accepted_calls(restarted), accepted_calls(unbroken), name, moment)
+      comparison.cover_looks_alike(kept, all, moment, window)
+    }
+
+    if a.measure(names, window.start, window.end, limit) returns first
+        and b.measure(names, window.start, window.end, limit) returns second {
+      comparison.same_report(first, second, a.inputs(names), b.inputs(names), window, limit)
+    }
+
+    if a.list_breaches(names, window.start, window.end, limit) returns first
+        and b.list_breaches(names, window.start, window.end, limit) returns second {
+      breach_laws.same_list(first, second, a.inputs(names), b.inputs(names), window, limit)
+    }
+  }
+}
+
+spec fn accepted_calls(steps: [Step]) -> [Call] {
+  claim every call in result { call.is_accepted() }
+
+  last = steps.last() else return []
+  earlier = accepted_calls(steps[..steps.size - 1])
+  if last is :record(call) and call.is_accepted() { earlier + [call] } else { earlier }
+}
+
+spec fn Call.is_accepted(self) -> Bool {
+  if @arrived is some(arrived) { @created <= arrived }
+}
+
+spec fn Call.is_old(self, moment: Moment) -> Bool { (@arrived else @created) < moment }
+
+// What the README says to store: each update that isn't old, and of a source's old ones, the last
+// created that arrived and the last created that didn't. Other old ones may be there too.
+spec fn is_enough(stored: [Call], calls: [Call], moment: Moment) -> Bool {
+  (every kept in stored { calls.has(kept) })
+    and is_permutation(recent(stored, moment), recent(calls, moment))
+    and every call in calls {
+      if call.is_old(moment) {
+        any kept in stored { kept.can_replace(call, moment) }
+      }
+    }
+}
+
+spec fn recent(calls: [Call], moment: Moment) -> [Call] {
+  calls.filter(call => not call.is_old(moment))
+}
+
+spec fn Call.can_replace(self, other: Call, moment: Moment) -> Bool {
+  @is_old(moment)
+    and @source == other.source
+    and (@arrived is none) == (other.arrived is none)
+    and @created >= other.created
+}
+
+proof fn enough_covers(stored: [Call], calls: [Call], name: Str, moment: Moment) {
+  require is_enough(stored, calls, moment), every call in calls { call.is_accepted() }
+  claim comparison.covers(
+    stored.flat_map(call => call.delivered(name)),
+    calls.flat_map(call => call.delivered(name)),
+    moment,
+  )
+
+  claim comparison.covers(
+    stored.flat_map(call => call.instant(name)),
+    calls.flat_map(call => call.instant(name)),
+    moment,
+  )
+
+  prove every call in calls { call.is_old(moment) or stored.has(call) }
+}
+
+proof fn enough_has_every_arrival(stored: [Call], calls: [Call], name: Str, moment: Moment) {
+  require is_permutation(recent(stored, moment), recent(calls, moment))
+  claim is_permutation(
+    meaning.arrivals_from(stored.flat_map(call => call.delivered(name)), moment),
+    meaning.arrivals_from(calls.flat_map(call => call.delivered(name)), moment),
+  )
+
+  arrivals_are_recent(stored, name, moment)
+  arrivals_are_recent(calls, name, moment)
+  comparison.reordered_parts(
+    recent(stored, moment),
+    recent(calls, moment),
+    call => call.delivered(name),
+  )
+}
+
+proof fn arrivals_are_recent(calls: [Call], name: Str, moment: Moment) {
+  claim meaning.arrivals_from(calls.flat_map(call => call.delivered(name)), moment)
+    == recent(calls, moment).flat_map(call => call.delivered(name))
+
+  if not calls.is_empty() { arrivals_are_recent(calls[..calls.size - 1], name, moment) }
 }
 
 // A claim can't make a call that edits a history, so these make it on a copy.

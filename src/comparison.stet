@@ -1,6 +1,6 @@
 // How two reports can compare. The laws in proved.stet are stated in these terms.
 part lemmas/same_freshness, lemmas/reordering, lemmas/extra_update, lemmas/joining
-part lemmas/forgetting
+part lemmas/forgetting, lemmas/restarting
 
 import ./meaning {
   actual_ages, arrivals_from, blamed_ticks, describes_input, is_left_of, is_nearest_mean, is_right,
