@@ -641,7 +641,7 @@ proof fn enough_has_every_arrival(stored: [Call], calls: [Call], name: Str, mome
   )
 
   arrivals_are_recent(stored, name, moment)
-  arrivals_are_recent(calls, name, moment)
+  arrivals_are_recent(calls, name, moment)  // So both sides come from the same calls.
   comparison.reordered_parts(
     recent(stored, moment),
     recent(calls, moment),

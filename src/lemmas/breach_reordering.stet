@@ -46,7 +46,6 @@ proof fn views_are_alike(a: [Input], b: [Input], window: Window) {
 
   claim are_alike(a, b, window)
 
-  ages_are_the_same(a, b, window)
   prove every tick in window.start.micros() - 1..window.end.micros() {
     shown_instantly(a, tick) == shown_instantly(b, tick)
   } by {

@@ -35,13 +35,6 @@ spec fn have_same_ages(a: [Input], b: [Input], window: Window) -> Bool {
 proof fn ages_are_the_same(a: [Input], b: [Input], window: Window) {
   require comparison.show_the_same(a, b, window)
   claim have_same_ages(a, b, window)
-
-  prove every tick in window.start.micros() - 1..window.end.micros() {
-    shown(a, tick) == shown(b, tick)
-  } by {
-    prove a.map(input => newest(input.source.delivered, tick))
-      == b.map(input => newest(input.source.delivered, tick))
-  }
 }
 
 proof fn same_breach_but_for_split(
@@ -66,8 +59,6 @@ proof fn same_breach_but_for_split(
   } by {
     same_charged_total(first.inputs[k], second.inputs[k], a, b, charged[k], piece, limit)
   }
-
-  same_culprit(first.culprit, second.culprit, first.inputs, second.inputs)
 }
 
 proof fn same_totals_but_for_split(
@@ -116,12 +107,6 @@ proof fn same_charged_total(
   require is_charge(first, a[i], a, ticks, limit), is_charge(second, b[i], b, ticks, limit)
 
   claim first.name == second.name and first.over_limit.total == second.over_limit.total
-
-  count_same(
-    ticks,
-    tick => is_charged(a[i], a, tick, limit),
-    tick => is_charged(b[i], b, tick, limit),
-  )
 }
 
 proof fn same_culprit(name: Text, other: Text, a: [Charge], b: [Charge]) {

@@ -21,9 +21,9 @@ pub proof fn cover_looks_alike(kept: Source, complete: Source, moment: Moment, w
   claim look_alike(kept, complete, window)
 
   cover_has_same_newest(kept.delivered, complete.delivered, moment, window)
-  cover_has_same_newest(kept.instant, complete.instant, moment, window)
+  cover_has_same_newest(kept.instant, complete.instant, moment, window)  // This covers the split.
   window_has_no_old_arrival(kept.delivered, moment, window)
-  window_has_no_old_arrival(complete.delivered, moment, window)
+  window_has_no_old_arrival(complete.delivered, moment, window)  // So both count the same.
 }
 
 proof fn cover_has_same_newest(kept: [Update], updates: [Update], moment: Moment, window: Window) {
