@@ -346,7 +346,8 @@ You can drop the rest, and do so again whenever you move the moment forward. Aft
    false breach.
 
 Each window that starts at the chosen moment or later then gets the answers that it would have had,
-in every field.
+in every field. To go on with the live loop, pass it that history, and set `began` to the chosen
+moment plus `lag` and `longest_delay`, so that its first window starts there.
 
 ## What's proved, and what's tested
 

@@ -215,3 +215,14 @@ test "however far behind the log is, each minute is reported as it really was" (
     expect_right_unknown_time(lines, updates, view, start)
   }
 }
+
+test "after a restart, the loop's first window starts at the chosen moment" {
+  lag = each(0s, 1m)
+  moment = began - lag - longest_delay
+  var history = History.new(), stdout = FakeStdout.new()
+  history.record("stock", created: moment - 1h, arrived: moment - 1h)
+  history.forget_before(moment)
+  with Console = edit stdout { monitor(edit history, ["stock"], 1, lag, _ => []) }
+  expect stdout.out.utf8_lossy()
+    == "{moment - began} to {moment + 1m - began}: too old for 60s, because of stock\n"
+}
