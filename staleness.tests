@@ -1,5 +1,5 @@
 // What a history holds, which its users can't see.
-fn at(seconds: Int) -> Moment { Moment.from_seconds(seconds) }
+import ./tests/support/helpers { at }
 
 // The number of arrivals and of creations.
 fn History.held(self, name: Str) -> (Int, Int) {

@@ -1,14 +1,13 @@
+import ../tests/support/helpers { at }
+
 fn updates(seconds: [(Int, Int)]) -> List<Update> {
-  seconds.map(((created, arrived)) => {
-    Update { created: Moment.from_seconds(created), arrived: Moment.from_seconds(arrived) }
-  })
+  seconds.map(((created, arrived)) => Update { created: at(created), arrived: at(arrived) })
 }
 
+fn between(start: Int, end: Int) -> Window { Window { start: at(start), end: at(end) } }
+
 // The timeline from 10s to 20s, of updates that are given as (created, arrived).
-fn timeline(seconds: [(Int, Int)]) -> Timeline {
-  window = Window { start: Moment.from_seconds(10), end: Moment.from_seconds(20) }
-  Timeline.of(updates(seconds), window)
-}
+fn timeline(seconds: [(Int, Int)]) -> Timeline { Timeline.of(updates(seconds), between(10, 20)) }
 
 test "updates are put in order of arrival" {
   expect timeline([(14, 15), (10, 10), (11, 12)]).steps == updates([(10, 10), (11, 12), (14, 15)])
@@ -24,10 +23,6 @@ test "only the newest of a batch is a step" {
 
 test "the newest update from before the window is kept, even if it wasn't the last to arrive" {
   expect timeline([(1, 2), (5, 6), (3, 9), (4, 12), (19, 20)]).steps == updates([(5, 6)])
-}
-
-fn between(start: Int, end: Int) -> Window {
-  Window { start: Moment.from_seconds(start), end: Moment.from_seconds(end) }
 }
 
 // The (start, end, peak) of each stretch from 10s to 20s in which the age is over 3s.

@@ -1,33 +1,10 @@
 // Lists of breaches that were worked out by hand.
-import staleness { Breach, BreachReport, Charge, History, TimeOver }
-
-fn at(seconds: Int) -> Moment { Moment.from_seconds(seconds) }
-
-// Each update is (source, created, arrived), in seconds.
-fn history_of(updates: [(Str, Int, Int)]) -> History {
-  var history = History.new()
-  for (source, created, arrived) in updates { history.record(source, at(created), at(arrived)) }
-  history
-}
+import staleness { BreachReport, History }
+import ./support/helpers { at, charged, feed_of, history_of, outline, outlines, sum }
 
 // Lists the breaches of one source, whose updates are (created, arrived).
 fn list_one(updates: [(Int, Int)], start: Int, end: Int, limit: Duration) -> BreachReport {
-  history = history_of(updates.map(((created, arrived)) => ("feed", created, arrived)))
-  history.list_breaches(["feed"], at(start), at(end), limit)
-}
-
-fn sum(time: TimeOver) -> Text { "{time.total} = {time.production} + {time.delivery}" }
-
-fn outline(breach: Breach) -> Text {
-  times = "{breach.start - at(0)} to {breach.end - at(0)}"
-  note = if breach.is_carried_in { ", carried in" } else { "" }
-  "{times}, peak {breach.peak}, {sum(breach.length)}{note}"
-}
-
-fn outlines(report: BreachReport) -> List<Text> { report.breaches.map(breach => outline(breach)) }
-
-fn charged(inputs: [Charge]) -> List<Text> {
-  inputs.map(input => "{input.name}: {sum(input.over_limit)}")
+  feed_of(updates).list_breaches(["feed"], at(start), at(end), limit)
 }
 
 const sparse: List<(Int, Int)> = [(0, 1), (10, 12), (30, 31)]

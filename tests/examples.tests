@@ -1,19 +1,10 @@
 // Cases that were worked out by hand.
 import staleness { AccumulatedAge, ArrivedBeforeCreated, History, InvalidQuery, Report }
-
-fn at(seconds: Int) -> Moment { Moment.from_seconds(seconds) }
-
-// Each update is (source, created, arrived), in seconds.
-fn history_of(updates: [(Str, Int, Int)]) -> History {
-  var history = History.new()
-  for (source, created, arrived) in updates { history.record(source, at(created), at(arrived)) }
-  history
-}
+import ./support/helpers { at, feed_of, history_of }
 
 // Measures one source, whose updates are (created, arrived), against a limit of 5s.
 fn measure_one(updates: [(Int, Int)], start: Int, end: Int) -> Report {
-  history = history_of(updates.map(((created, arrived)) => ("feed", created, arrived)))
-  history.measure(["feed"], start: at(start), end: at(end), limit: 5s)
+  feed_of(updates).measure(["feed"], start: at(start), end: at(end), limit: 5s)
 }
 
 test "age grows with the clock, and drops when an update arrives" {

@@ -1,25 +1,11 @@
 // Histories that forget, with answers that were worked out by hand.
-import staleness { ArrivedBeforeCreated, Breach, History, InvalidQuery }
-
-fn at(seconds: Int) -> Moment { Moment.from_seconds(seconds) }
-
-// Each update is (created, arrived), in seconds.
-fn record_feed(edit history: History, updates: [(Int, Int)]) {
-  for (created, arrived) in updates { history.record("feed", at(created), at(arrived)) }
-}
+import staleness { ArrivedBeforeCreated, History, InvalidQuery }
+import ./support/helpers { at, feed_of, outlines }
 
 fn feed_after_forgetting(updates: [(Int, Int)], cutoff: Int) -> History {
-  var history = History.new()
-  record_feed(edit history, updates)
+  var history = feed_of(updates)
   history.forget_before(at(cutoff))
   history
-}
-
-fn outline(breach: Breach) -> Text {
-  times = "{breach.start - at(0)} to {breach.end - at(0)}"
-  length = "{breach.length.total} = {breach.length.production} + {breach.length.delivery}"
-  note = if breach.is_carried_in { ", carried in" } else { "" }
-  "{times}, {length}{note}"
 }
 
 fn expect_refusal(
@@ -45,7 +31,8 @@ fn expect_regular_answers(history: History) {
 
   listed = history.list_breaches(["feed"], at(21), at(41), 8s)
   expect listed.new_breaches == 2
-  expect listed.breaches.map(outline) == ["28s to 31s, 3s = 2s + 1s", "38s to 41s, 3s = 3s + 0s"]
+  expect outlines(listed)
+    == ["28s to 31s, peak 11s, 3s = 2s + 1s", "38s to 41s, peak 11s, 3s = 3s + 0s"]
 }
 
 test "a window after the cutoff is answered" {
@@ -84,7 +71,7 @@ test "the cutoff only moves forward" {
 
 test "recording accepts and refuses the same updates after forgetting" {
   var history = feed_after_forgetting([], 15)
-  record_feed(edit history, [(0, 1), (20, 21), (30, 31)])
+  for created in [0, 20, 30] { history.record("feed", at(created), at(created + 1)) }
   expect history.record("feed", at(9), at(8)) fails ArrivedBeforeCreated { .. }
   expect_regular_answers(history)
 }
@@ -97,8 +84,7 @@ test "the cutoff holds for a name that was never recorded" {
 }
 
 test "an update that arrives after the cutoff is counted, even if it was created before" {
-  var history = History.new()
-  record_feed(edit history, [(0, 1), (10, 20), (8, 22)])
+  var history = feed_of([(0, 1), (10, 20), (8, 22)])
   for created in [5, 24] { history.record_undelivered("feed", at(created)) }
   history.forget_before(at(15))
 
@@ -108,7 +94,7 @@ test "an update that arrives after the cutoff is counted, even if it was created
   expect report.sources[0].received == 2 and report.sources[0].wasted == 1
 
   listed = history.list_breaches(["feed"], at(20), at(30), 12s)
-  expect listed.new_breaches == 1 and listed.breaches.map(outline) == ["22s to 30s, 8s = 2s + 6s"]
+  expect listed.new_breaches == 1 and outlines(listed) == ["22s to 30s, peak 20s, 8s = 2s + 6s"]
 }
 
 test "a source that went quiet before the cutoff is still stale, and not unknown" {
@@ -119,15 +105,15 @@ test "a source that went quiet before the cutoff is still stale, and not unknown
 
   listed = history.list_breaches(["feed"], at(100), at(110), 8s)
   expect listed.new_breaches == 0
-  expect listed.breaches.map(outline) == ["100s to 110s, 10s = 10s + 0s, carried in"]
+  expect outlines(listed) == ["100s to 110s, peak 100s, 10s = 10s + 0s, carried in"]
 }
 
 test "an update that was lost before the cutoff still puts the fault on delivery" {
   var history = feed_after_forgetting([(0, 1)], 0)
   history.record_undelivered("feed", at(14))
   history.forget_before(at(15))
-  expect history.list_breaches(["feed"], at(15), at(25), 8s).breaches.map(outline)
-    == ["15s to 25s, 10s = 3s + 7s, carried in"]
+  expect outlines(history.list_breaches(["feed"], at(15), at(25), 8s))
+    == ["15s to 25s, peak 25s, 10s = 3s + 7s, carried in"]
 }
 
 test "an update that arrives at the cutoff is wasted if an old one was newer" {

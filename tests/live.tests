@@ -1,8 +1,7 @@
 // What the README advises a live monitor to do.
 import random
 import staleness { History, TimeOver }
-
-fn at(seconds: Int) -> Moment { Moment.from_seconds(seconds) }
+import ./support/helpers { at }
 
 test "a window is final once its updates are recorded, and a later one may have a false breach" {
   var history = History.new()

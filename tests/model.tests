@@ -11,7 +11,7 @@ type Ticks = Int where 0 <= it <= 12
 data Event { source: Name, created: Tick, delay: Ticks? }  // One with no delay never arrives.
 data Query { inputs: List<Name>, start: Tick, length: Ticks, limit: Ticks } where inputs.size > 0
 
-fn at(tick: Int) -> Moment { Moment.epoch() + tick * 1us }
+fn at_tick(tick: Int) -> Moment { Moment.epoch() + tick * 1us }
 
 fn Query.ticks(self) -> List<Int> { List.filled_by(@length, offset => @start + offset) }
 
@@ -122,16 +122,21 @@ fn history_of(events: [Event]) -> History {
 
 fn record(edit history: History, event: Event) {
   if event.delay is some(delay) {
-    history.record(event.source.name, at(event.created), at(event.created + delay))
+    history.record(event.source.name, at_tick(event.created), at_tick(event.created + delay))
   } else {
-    history.record_undelivered(event.source.name, at(event.created))
+    history.record_undelivered(event.source.name, at_tick(event.created))
   }
 }
 
 fn measured(events: [Event], query: Query) -> Report {
   history = history_of(events)
-  end = at(query.start + query.length)
-  history.measure(query.inputs.map(input => input.name), at(query.start), end, query.limit * 1us)
+  end = at_tick(query.start + query.length)
+  history.measure(
+    query.inputs.map(input => input.name),
+    at_tick(query.start),
+    end,
+    query.limit * 1us,
+  )
 }
 
 test "a report is the same as the model's" (events: List<Event>, query: Query) {
@@ -206,8 +211,8 @@ test "windows that are laid end to end add up to the whole" (seed: u64) {
   parts = List.filled_by(cuts.size - 1, i => {
     history.measure(
       names,
-      at(query.start + cuts[i]),
-      at(query.start + cuts[i + 1]),
+      at_tick(query.start + cuts[i]),
+      at_tick(query.start + cuts[i + 1]),
       query.limit * 1us,
     )
   })
@@ -270,8 +275,8 @@ fn modeled_breach(events: [Event], query: Query, ticks: [Int]) -> Breach {
   inputs = modeled_charges(events, query, ticks).filter(charge => charge.over_limit.total > 0s)
   oldest = ticks.filter_map(tick => view_age(events, query.inputs, tick)).max() else panic("no age")
   Breach {
-    start: at(ticks[0]),
-    end: at(ticks[0] + ticks.size),
+    start: at_tick(ticks[0]),
+    end: at_tick(ticks[0] + ticks.size),
     peak: (oldest + 1) * 1us,
     length: modeled_time(events, query.inputs, ticks, query.limit),
     is_carried_in: ticks[0] == query.start
@@ -302,8 +307,8 @@ fn modeled_breaches(events: [Event], query: Query) -> BreachReport {
 
 fn listed(events: [Event], query: Query) -> BreachReport {
   names = query.inputs.map(input => input.name)
-  end = at(query.start + query.length)
-  history_of(events).list_breaches(names, at(query.start), end, query.limit * 1us)
+  end = at_tick(query.start + query.length)
+  history_of(events).list_breaches(names, at_tick(query.start), end, query.limit * 1us)
 }
 
 test "a list of breaches is the same as the model's" (events: List<Event>, query: Query) {
@@ -343,8 +348,8 @@ test "wherever a window is cut, its parts' times over the limit and new breaches
   query = any_query(edit rng)
   history = history_of(events)
   names = query.inputs.map(input => input.name)
-  start = at(query.start)
-  end = at(query.start + query.length)
+  start = at_tick(query.start)
+  end = at_tick(query.start + query.length)
   limit = query.limit * 1us
   whole = breach_amounts(history.list_breaches(names, start, end, limit))
   for cut in 0..=query.length {
@@ -376,15 +381,15 @@ fn expect_modeled_answers(steps: [Step], query: Query) {
         events.push(event)
       }
       :forget(cutoff) => {
-        history.forget_before(at(cutoff))
+        history.forget_before(at_tick(cutoff))
         if query.start < cutoff { is_refused = true }
       }
     }
   }
 
   names = query.inputs.map(input => input.name)
-  start = at(query.start)
-  end = at(query.start + query.length)
+  start = at_tick(query.start)
+  end = at_tick(query.start + query.length)
   limit = query.limit * 1us
   if is_refused {
     expect history.measure(names, start, end, limit) fails :starts_before_cutoff
