@@ -1,6 +1,9 @@
-// Lists of breaches that were worked out by hand.
+// Listing breaches: first cases that were worked out by hand, and then drawn ones.
+import random
 import staleness { BreachReport, History }
+import ./support/events { any_query, busy_events, listed, measured, recorded }
 import ./support/helpers { at, charged, feed_of, history_of, outline, outlines, sum }
+import ./support/model { Event, Query, at_tick, modeled_breaches }
 
 // Lists the breaches of one source, whose updates are (created, arrived).
 fn list_one(updates: [(Int, Int)], start: Int, end: Int, limit: Duration) -> BreachReport {
@@ -151,4 +154,62 @@ test "a silent input leaves the whole window unknown, with no breach and no culp
     history_of([("a", 0, 0), ("b", 1, 20)]).list_breaches(["a", "silent"], at(0), at(25), 10s)
   expect report.unknown == 25s and report.breaches.is_empty() and report.culprit is none
   expect charged(report.inputs) == ["a: 0s = 0s + 0s", "silent: 0s = 0s + 0s"]
+}
+
+test "a list of breaches is the same as the model's" (events: List<Event>, query: Query) {
+  expect listed(events, query) == modeled_breaches(events, query)
+}
+
+test "the breaches of busy histories agree with the model, and with measuring" {
+  var rng = random.new(2), with_several = 0
+  for _ in 0..3000 {
+    events = busy_events(edit rng)
+    query = any_query(edit rng)
+    report = listed(events, query)
+    expect report == modeled_breaches(events, query)
+    expect report.breaches.sum(breach => breach.length.total.micros())
+      == measured(events, query).over_limit.micros()
+    if report.breaches.size > 1 { with_several += 1 }
+  }
+
+  // Otherwise this would say little about which breach an input's time goes to.
+  expect with_several >= 100
+}
+
+test "the order of recording changes no breach" (seed: u64) {
+  var rng = random.new(seed)
+  var events = busy_events(edit rng)
+  query = any_query(edit rng)
+  report = listed(events, query)
+  rng.shuffle(edit events)
+  expect listed(events, query) == report
+}
+
+test "wherever a window is cut, its parts' times over the limit and new breaches add up" (
+  seed: u64,
+) {
+  var rng = random.new(seed)
+  events = busy_events(edit rng)
+  query = any_query(edit rng)
+  history = recorded(events)
+  names = query.inputs.map(input => input.name)
+  start = at_tick(query.start)
+  end = at_tick(query.start + query.length)
+  limit = query.limit * 1us
+  whole = breach_amounts(history.list_breaches(names, start, end, limit))
+  for cut in 0..=query.length {
+    early = breach_amounts(history.list_breaches(names, start, start + cut * 1us, limit))
+    late = breach_amounts(history.list_breaches(names, start + cut * 1us, end, limit))
+    for i, amount in whole { expect early[i] + late[i] == amount }
+  }
+}
+
+// Every time and count that's given for the whole window.
+fn breach_amounts(report: BreachReport) -> List<Int> {
+  var all: List<Int> = [report.unknown.micros(), report.new_breaches]
+  for time in [report.over_limit] + report.inputs.map(input => input.over_limit) {
+    all.extend([time.total.micros(), time.production.micros(), time.delivery.micros()])
+  }
+
+  all
 }

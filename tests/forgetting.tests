@@ -1,6 +1,9 @@
-// Histories that forget, with answers that were worked out by hand.
+// Forgetting: first cases that were worked out by hand, and then drawn ones.
+import random
 import staleness { ArrivedBeforeCreated, History, InvalidQuery }
+import ./support/events { any_query, busy_events, record }
 import ./support/helpers { at, feed_of, outlines }
+import ./support/model { Event, Query, Tick, at_tick, modeled, modeled_breaches }
 
 fn feed_after_forgetting(updates: [(Int, Int)], cutoff: Int) -> History {
   var history = feed_of(updates)
@@ -120,4 +123,53 @@ test "an update that arrives at the cutoff is wasted if an old one was newer" {
   history = feed_after_forgetting([(10, 12), (8, 15), (9, 15)], 15)
   report = history.measure(["feed"], at(15), at(20), 8s)
   expect report.sources[0].received == 2 and report.sources[0].wasted == 2
+}
+
+type Step = record(Event) | forget(Tick)
+
+// The model forgets nothing, and refuses a window that starts before any cutoff that it was given.
+fn expect_modeled_answers(steps: [Step], query: Query) {
+  var history = History.new(), events = List<Event>(), is_refused = false
+  for step in steps {
+    match step {
+      :record(event) => {
+        record(edit history, event)
+        events.push(event)
+      }
+      :forget(cutoff) => {
+        history.forget_before(at_tick(cutoff))
+        if query.start < cutoff { is_refused = true }
+      }
+    }
+  }
+
+  names = query.inputs.map(input => input.name)
+  start = at_tick(query.start)
+  end = at_tick(query.start + query.length)
+  limit = query.limit * 1us
+  if is_refused {
+    expect history.measure(names, start, end, limit) fails :starts_before_cutoff
+    expect history.list_breaches(names, start, end, limit) fails :starts_before_cutoff
+  } else {
+    expect history.measure(names, start, end, limit) == modeled(events, query)
+    expect history.list_breaches(names, start, end, limit) == modeled_breaches(events, query)
+  }
+}
+
+test "a history that forgets agrees with the model" (steps: List<Step>, query: Query) {
+  expect_modeled_answers(steps, query)
+}
+
+test "busy histories that forget agree with the model, in windows around the cutoff" {
+  var rng = random.new(3)
+  for _ in 0..2000 {
+    var steps = busy_events(edit rng).map(event => Step.record(event))
+    query = any_query(edit rng)
+    for _ in 0..=rng.below(3) {
+      cutoff = Tick.of(query.start + 1 - rng.below(6)) else continue
+      steps.insert(rng.below(steps.size + 1), :forget(cutoff))
+    }
+
+    expect_modeled_answers(steps, query)
+  }
 }

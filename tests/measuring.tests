@@ -1,6 +1,9 @@
-// Cases that were worked out by hand.
-import staleness { AccumulatedAge, ArrivedBeforeCreated, History, InvalidQuery, Report }
+// Recording and measuring: first cases that were worked out by hand, and then drawn ones.
+import random
+import staleness { AccumulatedAge, Age, ArrivedBeforeCreated, History, InvalidQuery, Report }
+import ./support/events { any_name, any_query, busy_events, measured, recorded }
 import ./support/helpers { at, feed_of, history_of }
+import ./support/model { Event, Query, at_tick, modeled }
 
 // Measures one source, whose updates are (created, arrived), against a limit of 5s.
 fn measure_one(updates: [(Int, Int)], start: Int, end: Int) -> Report {
@@ -125,15 +128,6 @@ test "an update that was recorded on its way counts once when it arrives" {
   expect history.measure(["feed"], at(0), at(10), 5s) == measure_one([(0, 0), (4, 7)], 0, 10)
 }
 
-test "updates that are on their way count as production until they're recorded" {
-  // One is sent every second, and takes 30s. By 600s, only the first 571 have arrived.
-  updates = List.filled_by(600, second => (second, second + 30))
-  so_far = try measure_one(updates[..571], 590, 600).age
-  settled = try measure_one(updates, 590, 600).age
-  expect so_far.average_production == 25s and so_far.average_delivery == 5.5s
-  expect settled.average_production == 500ms and settled.average_delivery == 30s
-}
-
 test "a view is as old as its oldest input, and unknown until it has them all" {
   // Its age follows "a" from 2s to 6s, and then "b" from 4s to 8s.
   history = history_of([("a", 0, 0), ("b", 2, 2), ("a", 6, 6), ("unused", 0, 9)])
@@ -249,4 +243,109 @@ test "the README's example" {
   age = try report.age
   expect age.average == 23.428571s and age.peak == 44s
   expect age.average_production == 18.428571s and age.average_delivery == 5s
+}
+
+test "a report is the same as the model's" (events: List<Event>, query: Query) {
+  expect measured(events, query) == modeled(events, query)
+}
+
+test "busy histories agree with the model" {
+  var rng = random.new(1)
+  for _ in 0..1000 {
+    events = busy_events(edit rng)
+    query = any_query(edit rng)
+    expect measured(events, query) == modeled(events, query)
+  }
+}
+
+test "the order of recording makes no difference" (events: List<Event>, query: Query, seed: u64) {
+  var shuffled = copy events, rng = random.new(seed)
+  rng.shuffle(edit shuffled)
+  expect measured(shuffled, query) == measured(events, query)
+}
+
+test "the order of recording makes no difference to a busy history" (seed: u64) {
+  var rng = random.new(seed)
+  var events = busy_events(edit rng)
+  query = any_query(edit rng)
+  report = measured(events, query)
+  rng.shuffle(edit events)
+  expect measured(events, query) == report
+}
+
+test "an overtaken update adds one to the waste, and changes nothing else but the shares" (
+  seed: u64,
+) {
+  var rng = random.new(seed)
+  query = any_query(edit rng)
+  newer = Event { source: any_name(edit rng), created: rng.below(28) - 7, delay: rng.below(7) }
+  events = busy_events(edit rng) + [newer]
+
+  // Either gap may be zero, which makes it a repeat or part of a batch.
+  created = newer.created - rng.below(4)
+  arrived = newer.created + (try newer.delay) + rng.below(4)
+  late = Event { source: newer.source, created, delay: arrived - created }
+
+  var expected = measured(events, query)
+  for edit source in expected.sources {
+    if source.name == late.source.name and query.ticks().has(arrived) {
+      source.received += 1
+      source.wasted += 1
+    }
+  }
+
+  after = measured(events + [late], query)
+  expect without_shares(after) == without_shares(expected)
+  expect after.production.doubled_square_micros <= expected.production.doubled_square_micros
+}
+
+fn without_shares(report: Report) -> Report {
+  age = report.age.map(summary => Age { ..summary, average_production: 0s, average_delivery: 0s })
+  zero = AccumulatedAge { doubled_square_micros: 0 }
+  Report { ..report, age, production: zero, delivery: zero }
+}
+
+test "windows that are laid end to end add up to the whole" (seed: u64) {
+  var rng = random.new(seed)
+  events = busy_events(edit rng)
+  query = any_query(edit rng)
+
+  // Cuts may coincide, which leaves an empty window between them.
+  var cuts = List.filled_by(1 + rng.below(4), _ => rng.below(query.length + 1))
+  cuts = (cuts + [0, query.length]).sorted()
+  history = recorded(events)
+  names = query.inputs.map(input => input.name)
+  parts = List.filled_by(cuts.size - 1, i => {
+    history.measure(
+      names,
+      at_tick(query.start + cuts[i]),
+      at_tick(query.start + cuts[i + 1]),
+      query.limit * 1us,
+    )
+  })
+
+  whole = measured(events, query)
+  for i, amount in amounts(whole) { expect parts.sum(part => amounts(part)[i]) == amount }
+  expect parts.filter_map(part => part.age?.peak).max() == whole.age?.peak
+}
+
+// Every time, total and count in a report.
+fn amounts(report: Report) -> List<Int> {
+  times = [report.unknown, report.known, report.over_limit].map(time => time.micros())
+  totals =
+    [report.total, report.production, report.delivery].map(age => Int(age.doubled_square_micros))
+  var all = times + totals
+  for source in report.sources {
+    all.extend([source.unknown.micros(), source.blamed.micros(), source.received, source.wasted])
+  }
+
+  all
+}
+
+test "updates that are created once a window has ended change nothing in its report" (seed: u64) {
+  var rng = random.new(seed)
+  events = busy_events(edit rng)
+  query = any_query(edit rng)
+  created_in_time = events.filter(event => event.created < query.start + query.length)
+  expect measured(events, query) == measured(created_in_time, query)
 }

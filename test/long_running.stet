@@ -1,4 +1,4 @@
-// Runs monitors that forget as they go. The week would take minutes if a query's cost grew with
+// Keeps histories that forget as they go. The week would take minutes if a query's cost grew with
 // what was forgotten. To see the memory that they use, build this and run it by itself.
 import staleness { Age, History }
 
