@@ -124,6 +124,11 @@ test "a minute with both unknown time and a breach reports both" {
     == ["unknown for 41s, waiting for stock", "too old for 19s, because of prices"]
 }
 
+test "an input that's named twice is waited for once, in the order first named" {
+  lines = run(["b", "a", "b"], [update("a", 70, 70), update("b", 80, 80)], 2)
+  expect said(lines, 59) == ["unknown for 21s, waiting for b, a", "too old for 19s, because of a"]
+}
+
 fn expect_right_unknown_time(lines: [Text], updates: [Update], view: [Str], start: Int) {
   var unknown = 0, missing = List<Text>()
   for second in start..start + 60 {

@@ -35,6 +35,14 @@ test "a breach that's cut in two is new in the first window, and carried into th
   expect sum(late.over_limit) == "13s = 12s + 1s" and late.new_breaches == 1
 }
 
+test "a breach that's carried in has the peak that it reaches inside the window" {
+  updates = [(0, 0), (15, 20)]
+  whole = list_one(updates, 0, 25, 3s)
+  expect outlines(whole) == ["3s to 25s, peak 20s, 22s = 19s + 3s"] and whole.new_breaches == 1
+  expect outlines(list_one(updates, 22, 25, 3s))
+    == ["22s to 25s, peak 10s, 3s = 3s + 0s, carried in"]
+}
+
 test "a breach that begins just as the window does is new" {
   report = list_one(sparse, 18, 40, 8s)
   expect outline(report.breaches[0]) == "18s to 31s, peak 21s, 13s = 12s + 1s"
@@ -128,6 +136,21 @@ test "an input counts whether or not it's the oldest, and a tie goes to the firs
 
   reversed = history.list_breaches(["a", "b"], at(0), at(30), 10s)
   expect reversed.breaches[0].culprit == "a" and reversed.culprit == "a"
+}
+
+test "the report's culprit needn't be that of any one breach" {
+  var history = History.new()
+  for second in [0, 15, 24] { history.record("a", at(second), at(second)) }
+  for second in [0, 9, 15, 30] { history.record("b", at(second), at(second)) }
+  for second in [1, 15, 16, 30] { history.record("c", at(second), at(second)) }
+
+  report = history.list_breaches(["a", "b", "c"], at(1), at(32), 10s)
+  expect outlines(report)
+    == ["10s to 15s, peak 15s, 5s = 5s + 0s", "25s to 30s, peak 15s, 5s = 5s + 0s"]
+  expect charged(report.breaches[0].inputs) == ["a: 5s = 5s + 0s", "c: 4s = 4s + 0s"]
+  expect charged(report.breaches[1].inputs) == ["b: 5s = 5s + 0s", "c: 4s = 4s + 0s"]
+  expect report.breaches.map(breach => breach.culprit) == ["a", "b"]
+  expect report.culprit == "c" and report.inputs[2].over_limit.total == 8s
 }
 
 test "an input that goes over the limit twice in one breach is listed once, with both times" {

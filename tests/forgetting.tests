@@ -125,6 +125,36 @@ test "an update that arrives at the cutoff is wasted if an old one was newer" {
   expect report.sources[0].received == 2 and report.sources[0].wasted == 2
 }
 
+test "old updates count even if their source is first recorded after the cutoff" {
+  var history = feed_after_forgetting([], 100)
+  expect history.measure(["feed"], at(100), at(110), 8s).unknown == 10s
+
+  history.record("feed", at(10), at(12))
+  history.record_undelivered("feed", at(95))
+  listed = history.list_breaches(["feed"], at(100), at(110), 8s)
+  expect listed.unknown == 0s
+  expect outlines(listed) == ["100s to 110s, peak 100s, 10s = 7s + 3s, carried in"]
+
+  report = history.measure(["feed"], at(100), at(110), 8s)
+  history.forget_before(at(50))
+  expect history.measure(["feed"], at(100), at(110), 8s) == report
+  expect history.list_breaches(["feed"], at(100), at(110), 8s) == listed
+  expect_refusal(history, ["feed"], 99, 110, 8s, :starts_before_cutoff)
+}
+
+test "a copy of a history records and forgets by itself" {
+  original = feed_of([(0, 1)])
+  var copied = copy original
+  copied.record("feed", at(20), at(21))
+  copied.forget_before(at(25))
+
+  expect copied.measure(["feed"], at(25), at(30), 8s).age?.peak == 10s
+  expect original.measure(["feed"], at(25), at(30), 8s).age?.peak == 30s
+  expect_refusal(copied, ["feed"], 1, 30, 8s, :starts_before_cutoff)
+  expect original.cutoff is none
+  expect original.measure(["feed"], at(1), at(30), 8s).age?.peak == 30s
+}
+
 type Step = record(Event) | forget(Tick)
 
 // The model forgets nothing, and refuses a window that starts before any cutoff that it was given.

@@ -121,6 +121,16 @@ test "a lost update moves age from production to delivery, and doesn't change th
   expect report.total.square_seconds() == 50.0 and report.delivery.square_seconds() == 24.0
 }
 
+test "production's half microsecond is rounded up, and delivery takes what's left" {
+  var history = feed_of([(0, 0)])
+  history.record_undelivered("feed", at_tick(1))
+  report = history.measure(["feed"], at_tick(0), at_tick(2), 5s)
+  expect report.total.doubled_square_micros == 4
+  expect report.production.doubled_square_micros == 2 and report.delivery.doubled_square_micros == 2
+  expect report.age
+    == Age { average: 1us, average_production: 1us, average_delivery: 0s, peak: 2us }
+}
+
 test "an update that was recorded on its way counts once when it arrives" {
   var history = history_of([("feed", 0, 0)])
   history.record_undelivered("feed", at(4))
@@ -177,6 +187,13 @@ test "an overtaken update can move age from production to delivery" {
 test "repeats are wasted, and so is all but the newest of a batch" {
   expect measure_one([(1, 2), (1, 2), (1, 3)], 0, 10).sources[0].wasted == 2
   expect measure_one([(1, 5), (2, 5), (3, 5)], 0, 10).sources[0].wasted == 2
+}
+
+test "an update that freshens its source isn't wasted, even if the view gains nothing" {
+  history = history_of([("a", 0, 0), ("b", 1, 1), ("b", 4, 5), ("b", 2, 6)])
+  report = history.measure(["a", "b"], at(0), at(10), 5s)
+  expect report.unknown == 1s and report.sources.map(source => source.blamed) == [9s, 0s]
+  expect report.sources[1].received == 3 and report.sources[1].wasted == 1
 }
 
 test "an update is counted in the window that it arrives in" {
