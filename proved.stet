@@ -3,7 +3,7 @@
 import ./src/breach_laws
 import ./src/comparison { are_equally_fresh, shifts_only_to_delivery, wastes_more }
 import ./src/meaning
-import ./src/timeline { Update }
+import ./src/update { Update }
 import ./src/window { Window }
 import ./staleness { History }
 

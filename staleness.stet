@@ -7,22 +7,23 @@ must not panic
 must terminate
 
 import ./src/breach_meaning
+import ./src/breach_report
 import ./src/breaches { list_breaches }
 import ./src/meaning
 import ./src/measure { measure }
 import ./src/report
 import ./src/source { Input, Source }
-import ./src/timeline { Update }
+import ./src/update { Update }
 import ./src/window { Window }
 
 pub type Report = report.Report
 pub type SourceReport = report.SourceReport
 pub type Age = report.Age
 pub type AccumulatedAge = report.AccumulatedAge
-pub type BreachReport = report.BreachReport
-pub type Breach = report.Breach
-pub type Charge = report.Charge
-pub type TimeOver = report.TimeOver
+pub type BreachReport = breach_report.BreachReport
+pub type Breach = breach_report.Breach
+pub type Charge = breach_report.Charge
+pub type TimeOver = breach_report.TimeOver
 
 // An update can't arrive before it's created, so the two clocks must disagree. Accepting it would
 // make its age negative, and cancel real staleness out of the average.

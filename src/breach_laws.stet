@@ -11,9 +11,10 @@ import ./breach_meaning {
   is_breached_instantly, is_charge, is_charged, is_charged_instantly, is_culprit, is_ever_charged,
   is_right, is_view_time, ticks_of,
 }
+import ./breach_report { Breach, BreachReport, Charge, TimeOver }
 import ./comparison
 import ./meaning { newest, no_update, shown, shown_instantly }
-import ./report { Breach, BreachReport, Charge, Report, TimeOver }
+import ./report { Report }
 import ./source { Input }
 import ./window { Window }
 

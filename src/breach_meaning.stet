@@ -1,7 +1,7 @@
 // What a list of breaches means, one microsecond at a time, in the terms of meaning.stet. Only
 // claims use these definitions.
+import ./breach_report { Breach, BreachReport, Charge, TimeOver }
 import ./meaning { is_over, is_split, newest, no_update, shown, shown_instantly }
-import ./report { Breach, BreachReport, Charge, TimeOver }
 import ./source { Input }
 import ./window { Window }
 

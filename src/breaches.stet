@@ -6,8 +6,8 @@ import ./breach_meaning {
   is_breached_instantly, is_charge, is_charged, is_charged_instantly, is_culprit, is_ever_charged,
   is_peak, is_view_time,
 }
+import ./breach_report { Breach, BreachReport, Charge, TimeOver }
 import ./meaning { is_over, newest, no_update, shown, shown_instantly }
-import ./report { Breach, BreachReport, Charge, TimeOver }
 import ./source { Input }
 import ./stretch { Stretch, Stretches }
 import ./timeline { Timeline }
@@ -19,14 +19,14 @@ pub fn list_breaches(inputs: [Input], window: Window, limit: Duration) -> Breach
   claim every breach in result.breaches { describes_breach(breach, inputs, window, limit) }
   claim has_right_totals(result, inputs, window, limit)
 
-  view = View.of(inputs, window, limit)
-  breaches = view.breaches()
-  totals = List.filled_by(inputs.size, i => view.charge(i, window))
+  finder = BreachFinder.of(inputs, window, limit)
+  breaches = finder.breaches()
+  totals = List.filled_by(inputs.size, i => finder.charge(i, window))
   proof window_has_a_charge_if_breached(totals, breaches, inputs, window, limit)
 
   BreachReport {
-    unknown: view.unknown,
-    over_limit: view.time_in(window),
+    unknown: finder.unknown,
+    over_limit: finder.time_in(window),
     new_breaches: breaches.count(breach => not breach.is_carried_in),
     breaches,
     culprit: culprit(totals),
@@ -34,25 +34,29 @@ pub fn list_breaches(inputs: [Input], window: Window, limit: Duration) -> Breach
   }
 }
 
-// When a view and each of its inputs were over the limit, in one window.
-type View {
+// A query, with the times at which its view and each of its inputs were over the limit. Every
+// breach and total is read off these.
+type BreachFinder {
   inputs: [Input],
   window: Window,
   limit: Duration,
   unknown: Duration,
+  // Whether the view was over the limit in the microsecond before the window.
   was_over_before: Bool,
-  overage: Overage,
-  own: List<Overage>,
+  // When the view was over the limit. Each of its actual stretches is a breach.
+  view_overage: Overage,
+  // For each input, when its own age was over the limit, whether or not it was the oldest.
+  input_overages: List<Overage>,
 }
   claim @unknown.micros() == @window.ticks().count(tick => shown(@inputs, tick) == no_update)
   claim if @window.start < @window.end {
     @was_over_before == is_breached(@inputs, @window.start.micros() - 1, @limit)
   }
-  claim @overage.is_of_view(@inputs, @window, @limit)
-  claim are_of_inputs(@own, @inputs, @window, @limit)
-  claim every stretch in @overage.actual.list { stretch_is_right(stretch, @inputs, @window) }
+  claim @view_overage.is_of_view(@inputs, @window, @limit)
+  claim are_of_inputs(@input_overages, @inputs, @window, @limit)
+  claim every stretch in @view_overage.actual.list { stretch_is_right(stretch, @inputs, @window) }
 
-fn View.of(inputs: [Input], window: Window, limit: Duration) -> View {
+fn BreachFinder.of(inputs: [Input], window: Window, limit: Duration) -> BreachFinder {
   require not inputs.is_empty(), limit >= 0s
   claim identical(result.inputs, inputs) and result.window == window and result.limit == limit
 
@@ -74,48 +78,56 @@ fn View.of(inputs: [Input], window: Window, limit: Duration) -> View {
     oldest_is_shown_instantly(oldest_instant, instant, inputs, tick)
   }
 
-  overage = Overage.of(oldest, oldest_instant, limit, known)
-  own = List.filled_by(inputs.size, i => Overage.of(timelines[i], instant[i], limit, known))
-  proof view_overage_is_right(overage, oldest, oldest_instant, known, inputs, window, limit)
-  prove every i in 0..inputs.size { own[i].is_of_input(inputs[i], inputs, window, limit) }
+  view_overage = Overage.of(oldest, oldest_instant, limit, known)
+  input_overages =
+    List.filled_by(inputs.size, i => Overage.of(timelines[i], instant[i], limit, known))
+  proof view_overage_is_right(view_overage, oldest, oldest_instant, known, inputs, window, limit)
+  prove every i in 0..inputs.size {
+    input_overages[i].is_of_input(inputs[i], inputs, window, limit)
+  }
+
   proof unknown_ticks_are(inputs, window, known)
 
-  View {
+  BreachFinder {
     inputs,
     window,
     limit,
     unknown: known.start - window.start,
     was_over_before: oldest.is_over_just_before(window.start, limit),
-    overage,
-    own,
+    view_overage,
+    input_overages,
   }
 }
 
-fn View.breaches(self) -> List<Breach> {
+fn BreachFinder.breaches(self) -> List<Breach> {
   claim are_the_breaches(result, @inputs, @window, @limit)
   claim every breach in result { describes_breach(breach, @inputs, @window, @limit) }
 
-  proof view_contains_inputs(@overage, @own, @inputs, @window, @limit)
-  involved = involved_inputs(@overage.actual, @own)
-  List.filled_by(involved.size, b => @breach(@overage.actual.list[b], involved[b]))
+  proof view_contains_inputs(@view_overage, @input_overages, @inputs, @window, @limit)
+  involved = involved_inputs(@view_overage.actual, @input_overages)
+  List.filled_by(involved.size, b => @breach(@view_overage.actual.list[b], involved[b]))
 }
 
 // For each breach, the positions of the inputs that were over the limit during it. Each input looks
 // up its own breaches, since trying every input in every breach would cost their product.
-fn involved_inputs(breaches: Stretches, own: [Overage]) -> List<List<Int>> {
-  proved require every overage in own { breaches.contains(overage.actual) }
+fn involved_inputs(breaches: Stretches, input_overages: [Overage]) -> List<List<Int>> {
+  proved require every overage in input_overages { breaches.contains(overage.actual) }
   claim result.size == breaches.list.size
-  claim every b in 0..result.size { result[b] == involved_in(breaches.list[b], own, own.size) }
+  claim every b in 0..result.size {
+    result[b] == involved_in(breaches.list[b], input_overages, input_overages.size)
+  }
 
   var involved = List.filled(breaches.list.size, List<Int>())
-  for i, overage in own {
-    invariant every b in 0..involved.size { involved[b] == involved_in(breaches.list[b], own, i) }
+  for i, overage in input_overages {
+    invariant every b in 0..involved.size {
+      involved[b] == involved_in(breaches.list[b], input_overages, i)
+    }
 
     positions = breaches.holding(overage.actual)
     for index, position in positions {
       invariant every b in 0..involved.size {
         involved[b]
-          == involved_in(breaches.list[b], own, i)
+          == involved_in(breaches.list[b], input_overages, i)
             + if positions[..index].has(b) { [i] } else { [] }
       }
 
@@ -126,18 +138,18 @@ fn involved_inputs(breaches: Stretches, own: [Overage]) -> List<List<Int>> {
   involved
 }
 
-fn View.breach(self, stretch: Stretch, involved: [Int]) -> Breach {
-  proved require @overage.actual.list.has(stretch)
-  proved require involved == involved_in(stretch, @own, @own.size)
+fn BreachFinder.breach(self, stretch: Stretch, involved: [Int]) -> Breach {
+  proved require @view_overage.actual.list.has(stretch)
+  proved require involved == involved_in(stretch, @input_overages, @input_overages.size)
   claim result.start == stretch.start and result.end == stretch.end
   claim describes_breach(result, @inputs, @window, @limit)
 
   piece = stretch.window()
-  proof involved_are_charged(stretch, @own, @inputs, @window, @limit)
+  proof involved_are_charged(stretch, @input_overages, @inputs, @window, @limit)
   charges = involved.map(i => @charge(i, piece))
   prove are_charges(charges, @inputs, piece.ticks(), @limit)
   prove every tick in piece.ticks() {
-    @overage.actual.has_tick(tick) and is_breached(@inputs, tick, @limit)
+    @view_overage.actual.has_tick(tick) and is_breached(@inputs, tick, @limit)
   }
 
   proof breach_has_a_charge(charges, @inputs, piece.ticks(), stretch.start.micros(), @limit)
@@ -153,22 +165,22 @@ fn View.breach(self, stretch: Stretch, involved: [Int]) -> Breach {
   }
 }
 
-fn View.time_in(self, piece: Window) -> TimeOver {
+fn BreachFinder.time_in(self, piece: Window) -> TimeOver {
   proved require is_inside(piece, @window)
   claim is_view_time(result, @inputs, piece.ticks(), @limit) by {
-    view_time_is_right(result, @overage, piece, @inputs, @window, @limit)
+    view_time_is_right(result, @view_overage, piece, @inputs, @window, @limit)
   }
 
-  @overage.time_in(piece)
+  @view_overage.time_in(piece)
 }
 
-fn View.charge(self, position: Int, piece: Window) -> Charge {
+fn BreachFinder.charge(self, position: Int, piece: Window) -> Charge {
   proved require 0 <= position < @inputs.size, is_inside(piece, @window)
   claim is_charge(result, @inputs[position], @inputs, piece.ticks(), @limit) by {
-    charge_is_right(result, @own, position, piece, @inputs, @window, @limit)
+    charge_is_right(result, @input_overages, position, piece, @inputs, @window, @limit)
   }
 
-  Charge { name: @inputs[position].name, over_limit: @own[position].time_in(piece) }
+  Charge { name: @inputs[position].name, over_limit: @input_overages[position].time_in(piece) }
 }
 
 fn culprit(charges: [Charge]) -> Text? {

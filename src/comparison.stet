@@ -8,7 +8,7 @@ import ./meaning {
 }
 import ./report { AccumulatedAge, Report, SourceReport }
 import ./source { Input, Source }
-import ./timeline { Update }
+import ./update { Update }
 import ./window { Window }
 
 // They agree on everything but the counts of updates, and how the age is divided into shares.

@@ -5,7 +5,8 @@ part lemmas/meaning, lemmas/consistency
 import ./report { Report, SourceReport }
 import ./source { Input, Source }
 import ./span { Span, shows }
-import ./timeline { Timeline, Update }
+import ./timeline { Timeline }
+import ./update { Update }
 import ./window { Window }
 
 // Stands for "no update yet". It's earlier than any Moment.

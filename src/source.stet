@@ -1,6 +1,7 @@
 // What has been recorded about one source.
 import ./meaning
-import ./timeline { Update, relevant_from }
+import ./timeline { relevant_from }
+import ./update { Update }
 
 pub type Source {
   pub readonly delivered: List<Update> = [],

@@ -5,7 +5,7 @@ part lemmas/span
 
 import ./meaning { doubled_integral }
 
-// A stretch of time in which the freshest update is the one that was created at `created`.
+// From `start` until `end`, the freshest update is the one that was created at `created`.
 pub data Span { created: Moment, start: Moment, end: Moment } where created <= start < end
 
 // The age at the start of each of its ticks.

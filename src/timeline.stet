@@ -4,9 +4,8 @@ part lemmas/timeline
 import ./meaning { arrivals_from, is_over, loses_nothing, newest, no_update }
 import ./span { Span, ages_in, are_in_order, shows }
 import ./stretch { Stretch, Stretches }
+import ./update { Update }
 import ./window { Window }
-
-pub data Update { created: Moment, arrived: Moment } where created <= arrived
 
 // The updates that improved freshness. Each is the freshest from its arrival until the next one's.
 pub type Timeline { pub readonly steps: List<Update> = [] }
@@ -100,10 +99,6 @@ pub fn relevant_from(updates: [Update], cutoff: Moment) -> List<Update> {
 
   if carried_in is some(update) { relevant.push(update) }
   relevant
-}
-
-fn Update.is_newer_than(self, other: Update?) -> Bool {
-  if other is some(update) { @created > update.created } else { true }
 }
 
 // Returns the timeline of a view, which is only as fresh as the oldest of its inputs. Merging by

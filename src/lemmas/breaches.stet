@@ -23,9 +23,14 @@ spec fn Overage.is_of_input(
   }
 }
 
-spec fn are_of_inputs(own: [Overage], inputs: [Input], window: Window, limit: Duration) -> Bool {
-  own.size == inputs.size
-    and every i in 0..inputs.size { own[i].is_of_input(inputs[i], inputs, window, limit) }
+spec fn are_of_inputs(
+  overages: [Overage],
+  inputs: [Input],
+  window: Window,
+  limit: Duration,
+) -> Bool {
+  overages.size == inputs.size
+    and every i in 0..inputs.size { overages[i].is_of_input(inputs[i], inputs, window, limit) }
 }
 
 spec fn Overage.has_time(self, time: TimeOver, window: Window) -> Bool {
@@ -39,12 +44,12 @@ spec fn is_inside(piece: Window, window: Window) -> Bool {
 }
 
 // The positions of the inputs, among the first few, that were over the limit during a breach.
-spec fn involved_in(breach: Stretch, own: [Overage], count: Int) -> [Int] {
-  range_list(0, count).filter(i => is_involved(breach, own, i))
+spec fn involved_in(breach: Stretch, overages: [Overage], count: Int) -> [Int] {
+  range_list(0, count).filter(i => is_involved(breach, overages, i))
 }
 
-spec fn is_involved(breach: Stretch, own: [Overage], i: Int) -> Bool {
-  0 <= i < own.size and any stretch in own[i].actual.list { breach.overlaps(stretch) }
+spec fn is_involved(breach: Stretch, overages: [Overage], i: Int) -> Bool {
+  0 <= i < overages.size and any stretch in overages[i].actual.list { breach.overlaps(stretch) }
 }
 
 proof fn view_time_is_right(
@@ -71,20 +76,22 @@ proof fn view_time_is_right(
 
 proof fn charge_is_right(
   charge: Charge,
-  own: [Overage],
+  overages: [Overage],
   i: Int,
   piece: Window,
   inputs: [Input],
   window: Window,
   limit: Duration,
 ) {
-  require are_of_inputs(own, inputs, window, limit), 0 <= i < inputs.size, is_inside(piece, window)
-  require charge.name == inputs[i].name, own[i].has_time(charge.over_limit, piece)
+  require are_of_inputs(overages, inputs, window, limit),
+    0 <= i < inputs.size,
+    is_inside(piece, window)
+  require charge.name == inputs[i].name, overages[i].has_time(charge.over_limit, piece)
   claim is_charge(charge, inputs[i], inputs, piece.ticks(), limit)
 
-  prove own[i].is_of_input(inputs[i], inputs, window, limit)
+  prove overages[i].is_of_input(inputs[i], inputs, window, limit)
   prove every tick in piece.ticks() {
-    if own[i].instant.has_tick(tick) { own[i].actual.has_tick(tick) }
+    if overages[i].instant.has_tick(tick) { overages[i].actual.has_tick(tick) }
   } by {
     charged_instantly_is_charged(inputs, i, tick, limit)
   }
@@ -104,29 +111,30 @@ proof fn breached_when_charged(inputs: [Input], tick: Int, limit: Duration) {
 
 proof fn view_contains_inputs(
   view: Overage,
-  own: [Overage],
+  overages: [Overage],
   inputs: [Input],
   window: Window,
   limit: Duration,
 ) {
-  require view.is_of_view(inputs, window, limit), are_of_inputs(own, inputs, window, limit)
-  claim every overage in own { view.actual.contains(overage.actual) }
+  require view.is_of_view(inputs, window, limit), are_of_inputs(overages, inputs, window, limit)
+  claim every overage in overages { view.actual.contains(overage.actual) }
 }
 
 proof fn involved_are_charged(
   breach: Stretch,
-  own: [Overage],
+  overages: [Overage],
   inputs: [Input],
   window: Window,
   limit: Duration,
 ) {
-  require are_of_inputs(own, inputs, window, limit), is_inside(breach.window(), window)
-  claim involved_in(breach, own, own.size) == charged_inputs(inputs, breach.window().ticks(), limit)
+  require are_of_inputs(overages, inputs, window, limit), is_inside(breach.window(), window)
+  claim involved_in(breach, overages, overages.size)
+    == charged_inputs(inputs, breach.window().ticks(), limit)
 
-  prove every i in 0..own.size {
-    is_involved(breach, own, i) == is_ever_charged(inputs, i, breach.window().ticks(), limit)
+  prove every i in 0..overages.size {
+    is_involved(breach, overages, i) == is_ever_charged(inputs, i, breach.window().ticks(), limit)
   } by {
-    overlap_is_a_shared_tick(breach, own[i].actual)
+    overlap_is_a_shared_tick(breach, overages[i].actual)
   }
 }
 
