@@ -1,10 +1,10 @@
 // Works out which update was the freshest at each moment.
 part lemmas/timeline
 
-import ./meaning { arrivals_from, is_over, loses_nothing, newest, no_update }
+import ./meaning { is_over, newest, no_update }
 import ./span { Span, ages_in, are_in_order, shows }
 import ./stretch { Stretch, Stretches }
-import ./update { Update }
+import ./update { Update, sift }
 import ./window { Window }
 
 // The updates that improved freshness. Each is the freshest from its arrival until the next one's.
@@ -25,7 +25,7 @@ pub fn Timeline.of(updates: [Update], window: Window) -> Timeline {
     }
   }
 
-  relevant = relevant_updates(updates, window)
+  relevant = in_order_of_arrival(updates, window)
   var timeline = Timeline {}
   for index, update in relevant {
     invariant every tick: Int { timeline.at(tick) == newest(relevant[..index], tick) }
@@ -36,9 +36,9 @@ pub fn Timeline.of(updates: [Update], window: Window) -> Timeline {
   timeline
 }
 
-// Returns the updates that can matter in the window, in order of arrival. Only one from before it
-// can, which saves sorting a long history to measure a short window.
-fn relevant_updates(updates: [Update], window: Window) -> List<Update> {
+// Returns just the updates that can matter in the window, which saves sorting a long history to
+// measure a short window.
+fn in_order_of_arrival(updates: [Update], window: Window) -> List<Update> {
   claim every j in 0..result.size {
     every i in 0..j { result[i].arrived <= result[j].arrived }
   }
@@ -49,56 +49,12 @@ fn relevant_updates(updates: [Update], window: Window) -> List<Update> {
     }
   }
 
-  var relevant = List<Update>()
-  var carried_in: Update? = none
-  for index, update in updates {
-    invariant every kept in relevant { updates.has(kept) }
-    invariant if carried_in is some(kept) { updates.has(kept) and kept.arrived < window.start }
-    invariant every seen in updates[..index] {
-      if window.has(seen.arrived) { relevant.has(seen) }
-    }
+  var sifted = sift(updates, window.start, window.end)
 
-    invariant every seen in updates[..index] {
-      if seen.arrived < window.start { not seen.is_newer_than(carried_in) }
-    }
-
-    if window.has(update.arrived) {
-      relevant.push(update)
-    } else if update.arrived < window.start and update.is_newer_than(carried_in) {
-      carried_in = update
-    }
-  }
-
-  if carried_in is some(update) { relevant.insert(0, update) }
-  relevant.sort_by_int(update => update.arrived.micros())
-  relevant
-}
-
-// Returns the updates that can matter from the cutoff on. Those are the ones that arrive then or
-// later, and the newest of the rest, which sets the age until a newer one arrives.
-pub fn relevant_from(updates: [Update], cutoff: Moment) -> List<Update> {
-  claim loses_nothing(result, updates, cutoff)
-  claim result.size <= arrivals_from(updates, cutoff).size + 1
-  claim every update in result { updates.has(update) }
-
-  var relevant = List<Update>()
-  var carried_in: Update? = none
-  for index, update in updates {
-    invariant relevant == arrivals_from(updates[..index], cutoff)
-    invariant if carried_in is some(kept) { updates.has(kept) and kept.arrived < cutoff }
-    invariant every seen in updates[..index] {
-      if seen.arrived < cutoff { not seen.is_newer_than(carried_in) }
-    }
-
-    if update.arrived >= cutoff {
-      relevant.push(update)
-    } else if update.is_newer_than(carried_in) {
-      carried_in = update
-    }
-  }
-
-  if carried_in is some(update) { relevant.push(update) }
-  relevant
+  // At the front, it leaves a list that was in order still in order, which is quick to sort.
+  if sifted.carried_in is some(update) { sifted.arrivals.insert(0, update) }
+  sifted.arrivals.sort_by_int(update => update.arrived.micros())
+  sifted.arrivals
 }
 
 // Returns the timeline of a view, which is only as fresh as the oldest of its inputs. Merging by
