@@ -7,10 +7,11 @@ import ./breach_meaning {
   is_peak, is_view_time,
 }
 import ./breach_report { Breach, BreachReport, Charge, TimeOver }
-import ./meaning { is_over, newest, no_update, shown, shown_instantly }
+import ./meaning { is_over, no_update, shown, shown_instantly }
 import ./source { Input }
 import ./stretch { Stretch, Stretches }
 import ./timeline { Timeline }
+import ./view { ViewTimelines }
 import ./window { Window }
 
 pub fn list_breaches(inputs: [Input], window: Window, limit: Duration) -> BreachReport {
@@ -60,28 +61,14 @@ fn BreachFinder.of(inputs: [Input], window: Window, limit: Duration) -> BreachFi
   require not inputs.is_empty(), limit >= 0s
   claim identical(result.inputs, inputs) and result.window == window and result.limit == limit
 
-  timelines = inputs.map(input => Timeline.of(input.source.delivered, window))
-  oldest = Timeline.oldest_of(timelines)
-  prove every tick in window.start.micros() - 1..window.end.micros() {
-    if window.start < window.end { oldest.at(tick) == shown(inputs, tick) }
-  } by {
-    oldest_is_shown(oldest, timelines, inputs, tick)
-  }
+  actual = ViewTimelines.actual(inputs, window)
+  known = actual.view.known_part(window)
+  instant = ViewTimelines.instant(inputs, known)
 
-  // Nothing is over the limit while the view is unknown, even if instant delivery would end that.
-  known = oldest.known_part(window)
-  instant = inputs.map(input => Timeline.of(input.source.instant, known))
-  oldest_instant = Timeline.oldest_of(instant)
-  prove every tick in known.start.micros()..known.end.micros() {
-    oldest_instant.at(tick) == shown_instantly(inputs, tick)
-  } by {
-    oldest_is_shown_instantly(oldest_instant, instant, inputs, tick)
-  }
-
-  view_overage = Overage.of(oldest, oldest_instant, limit, known)
+  view_overage = Overage.of(actual.view, instant.view, limit, known)
   input_overages =
-    List.filled_by(inputs.size, i => Overage.of(timelines[i], instant[i], limit, known))
-  proof view_overage_is_right(view_overage, oldest, oldest_instant, known, inputs, window, limit)
+    List.filled_by(inputs.size, i => Overage.of(actual.inputs[i], instant.inputs[i], limit, known))
+  proof view_overage_is_right(view_overage, actual.view, instant.view, known, inputs, window, limit)
   prove every i in 0..inputs.size {
     input_overages[i].is_of_input(inputs[i], inputs, window, limit)
   }
@@ -93,7 +80,7 @@ fn BreachFinder.of(inputs: [Input], window: Window, limit: Duration) -> BreachFi
     window,
     limit,
     unknown: known.start - window.start,
-    was_over_before: oldest.is_over_just_before(window.start, limit),
+    was_over_before: actual.view.is_over_just_before(window.start, limit),
     view_overage,
     input_overages,
   }

@@ -4,6 +4,7 @@ import ./report { AccumulatedAge, Age, Report, SourceReport }
 import ./source { Input }
 import ./span { Span, Totals, ages_in, are_in_order }
 import ./timeline { Timeline }
+import ./view { ViewTimelines }
 import ./window { Window }
 
 pub fn measure(inputs: [Input], window: Window, limit: Duration) -> Report {
@@ -13,16 +14,14 @@ pub fn measure(inputs: [Input], window: Window, limit: Duration) -> Report {
   claim meaning.has_right_sources(result, inputs, window)
   claim meaning.is_most_blamed(result.most_to_blame, result.sources)
 
-  timelines = inputs.map(input => Timeline.of(input.source.delivered, window))
-  oldest = Timeline.oldest_of(timelines)
+  // Taking the timelines apart, here and in `instant_spans`, frees each part after its last use.
+  ViewTimelines { view: oldest, inputs: timelines } = take ViewTimelines.actual(inputs, window)
   known = oldest.known_part(window)
   prove every tick in window.ticks() { oldest.at(tick) == shown(inputs, tick) }
   proof meaning.known_ticks_are(inputs, window, known)
   prove oldest.ages(known.start, known.end) == actual_ages(inputs, window)
   view = oldest.spans(window)
   actual = Totals.of(view, limit)
-
-  // Instant delivery would also end the unknown time sooner, but that time has no age to divide.
   instant = Totals.of(instant_spans(inputs, known), limit)
   proof meaning.production_is_part_of_total(inputs, window)
 
@@ -54,11 +53,7 @@ fn instant_spans(inputs: [Input], known: Window) -> List<Span> {
 
   claim ages_in(result) == known.ticks().map(tick => tick - shown_instantly(inputs, tick))
 
-  oldest = Timeline.oldest_of(inputs.map(input => Timeline.of(input.source.instant, known)))
-  prove every tick in known.start.micros()..known.end.micros() {
-    oldest.at(tick) == shown_instantly(inputs, tick)
-  }
-
+  ViewTimelines { view: oldest, .. } = take ViewTimelines.instant(inputs, known)
   prove oldest.known_part(known) == known by {
     spec first = known.start.micros()
     meaning.instant_is_no_older(inputs, first)
