@@ -121,16 +121,7 @@ pub fn History.forget_before(edit self, cutoff: Moment) {
 // including `end`. To measure a source by itself, make it the only input.
 pub fn History.measure(self, inputs: [Str], start: Moment, end: Moment, limit: Duration) -> Report
     fails InvalidQuery {
-  spec is_too_early = @cutoff is some(cutoff) and start < cutoff
-  claim fails == (inputs.is_empty() or end < start or limit < 0s or is_too_early)
-
-  // A query with several faults is refused for the first of them.
-  claim (fails :no_inputs) == inputs.is_empty()
-  claim (fails :ends_before_start) == (not inputs.is_empty() and end < start)
-  claim (fails :negative_limit) == (not inputs.is_empty() and start <= end and limit < 0s)
-  claim (fails :starts_before_cutoff)
-    == (not inputs.is_empty() and start <= end and limit >= 0s and is_too_early)
-
+  claim if @refusal(inputs, start, end, limit) is some(reason) { fails reason } else { succeeds }
   claim if succeeds {
     meaning.has_right_ages(result, @inputs(inputs), Window { start, end }, limit)
   }
@@ -159,14 +150,7 @@ pub fn History.list_breaches(
   end: Moment,
   limit: Duration,
 ) -> BreachReport fails InvalidQuery {
-  spec is_too_early = @cutoff is some(cutoff) and start < cutoff
-  claim fails == (inputs.is_empty() or end < start or limit < 0s or is_too_early)
-  claim (fails :no_inputs) == inputs.is_empty()
-  claim (fails :ends_before_start) == (not inputs.is_empty() and end < start)
-  claim (fails :negative_limit) == (not inputs.is_empty() and start <= end and limit < 0s)
-  claim (fails :starts_before_cutoff)
-    == (not inputs.is_empty() and start <= end and limit >= 0s and is_too_early)
-
+  claim if @refusal(inputs, start, end, limit) is some(reason) { fails reason } else { succeeds }
   claim if succeeds {
     breach_meaning.is_right(result, @inputs(inputs), Window { start, end }, limit)
   }
@@ -177,6 +161,21 @@ pub fn History.list_breaches(
 
   @check_query(inputs, start, end, limit)
   list_breaches(@inputs(inputs), Window { start, end }, limit)
+}
+
+// The first of a query's faults, if it has any. This is what both queries claim, so keep it apart
+// from `check_query`, which is the code that it checks.
+spec fn History.refusal(
+  self,
+  inputs: [Str],
+  start: Moment,
+  end: Moment,
+  limit: Duration,
+) -> InvalidQuery? {
+  if inputs.is_empty() { return :no_inputs }
+  if end < start { return :ends_before_start }
+  if limit < 0s { return :negative_limit }
+  if @cutoff is some(cutoff) and start < cutoff { :starts_before_cutoff } else { none }
 }
 
 fn History.check_query(self, inputs: [Str], start: Moment, end: Moment, limit: Duration)
