@@ -1,7 +1,7 @@
 // Laws about several calls, each stated on the real methods of a History. This file is only here
 // for its proofs, and the package's users can't import it.
-import ./src/breach_laws
-import ./src/comparison { are_equally_fresh, shifts_only_to_delivery, wastes_more }
+import ./src/laws/breach_laws
+import ./src/laws/report_laws { are_equally_fresh, shifts_only_to_delivery, wastes_more }
 import ./src/meaning
 import ./src/update { Update }
 import ./src/window { Window }
@@ -69,11 +69,11 @@ pub proof fn every_report_is_consistent(
   limit: Duration,
 ) {
   claim if history.measure(names, window.start, window.end, limit) returns report {
-    meaning.is_consistent(report, window, limit)
+    report_laws.is_consistent(report, window, limit)
   }
 
   if history.measure(names, window.start, window.end, limit) returns report {
-    meaning.right_report_is_consistent(report, history.inputs(names), window, limit)
+    report_laws.right_report_is_consistent(report, history.inputs(names), window, limit)
   }
 }
 
@@ -93,18 +93,18 @@ pub proof fn order_of_recording_changes_no_report(
   a = history_after(calls)
   b = history_after(reordered)
   prove every name: Text {
-    comparison.look_alike(a.source(name), b.source(name), window)
+    report_laws.look_alike(a.source(name), b.source(name), window)
   } by {
-    comparison.reordered_parts(calls, reordered, call => call.delivered(name))
-    comparison.reordered_parts(calls, reordered, call => call.instant(name))
+    report_laws.reordered_parts(calls, reordered, call => call.delivered(name))
+    report_laws.reordered_parts(calls, reordered, call => call.instant(name))
 
     // No definition depends on the order of a source's updates.
-    comparison.reordering_looks_alike(a.source(name), b.source(name), window)
+    report_laws.reordering_looks_alike(a.source(name), b.source(name), window)
   }
 
   if a.measure(names, window.start, window.end, limit) returns first
       and b.measure(names, window.start, window.end, limit) returns second {
-    comparison.same_report(first, second, a.inputs(names), b.inputs(names), window, limit)
+    report_laws.same_report(first, second, a.inputs(names), b.inputs(names), window, limit)
   }
 }
 
@@ -137,15 +137,15 @@ pub proof fn overtaken_update_is_wasted(
       and changed.measure(names, window.start, window.end, limit) returns after {
     a = history.inputs(names)
     b = changed.inputs(names)
-    meaning.overtaken_update_changes_nothing(history.source(source).delivered, late)
-    prove comparison.show_the_same(a, b, window)
-    comparison.same_freshness(before, after, a, b, window, limit)
-    comparison.production_never_rises(a, b, window)
+    report_laws.overtaken_update_changes_nothing(history.source(source).delivered, late)
+    prove report_laws.show_the_same(a, b, window)
+    report_laws.same_freshness(before, after, a, b, window, limit)
+    report_laws.production_never_rises(a, b, window)
     prove every i, input in before.sources {
       is_counted = input.name == source and window.start <= late.arrived < window.end
       wastes_more(input, after.sources[i], if is_counted { 1 } else { 0 })
     } by {
-      comparison.extra_updates_are_wasted(
+      report_laws.extra_updates_are_wasted(
         input,
         after.sources[i],
         a[i],
@@ -179,11 +179,11 @@ pub proof fn undelivered_update_improves_nothing(
       and changed.measure(names, window.start, window.end, limit) returns after {
     a = history.inputs(names)
     b = changed.inputs(names)
-    prove comparison.show_the_same(a, b, window)
-    comparison.same_freshness(before, after, a, b, window, limit)
-    comparison.production_never_rises(a, b, window)
+    prove report_laws.show_the_same(a, b, window)
+    report_laws.same_freshness(before, after, a, b, window, limit)
+    report_laws.production_never_rises(a, b, window)
     prove every i, input in before.sources { wastes_more(input, after.sources[i], 0) } by {
-      comparison.extra_updates_are_wasted(input, after.sources[i], a[i], b[i], [], window)
+      report_laws.extra_updates_are_wasted(input, after.sources[i], a[i], b[i], [], window)
     }
   }
 }
@@ -211,13 +211,13 @@ pub proof fn late_update_changes_only_the_split(
   if with_call(history, call) returns changed {
     a = history.inputs(names)
     b = changed.inputs(names)
-    prove comparison.show_the_same(a, b, window)
+    prove report_laws.show_the_same(a, b, window)
     if history.measure(names, window.start, window.end, limit) returns before
         and changed.measure(names, window.start, window.end, limit) returns after {
-      comparison.same_freshness(before, after, a, b, window, limit)
+      report_laws.same_freshness(before, after, a, b, window, limit)
       prove every i, input in before.sources { wastes_more(input, after.sources[i], 0) } by {
         spec extra = call.delivered(a[i].name)
-        comparison.extra_updates_are_wasted(input, after.sources[i], a[i], b[i], extra, window)
+        report_laws.extra_updates_are_wasted(input, after.sources[i], a[i], b[i], extra, window)
       }
     }
 
@@ -254,12 +254,12 @@ pub proof fn later_update_changes_nothing(
     a = history.inputs(names)
     b = changed.inputs(names)
     prove every name: Text {
-      comparison.look_alike(history.source(name), changed.source(name), window)
+      report_laws.look_alike(history.source(name), changed.source(name), window)
     }
 
     if history.measure(names, window.start, window.end, limit) returns before
         and changed.measure(names, window.start, window.end, limit) returns after {
-      comparison.same_report(before, after, a, b, window, limit)
+      report_laws.same_report(before, after, a, b, window, limit)
     }
 
     if history.list_breaches(names, window.start, window.end, limit) returns before
@@ -286,14 +286,23 @@ pub proof fn adjacent_windows_add_up(
   claim if history.measure(names, early.start, late.end, limit) returns whole {
     first = history.measure(names, early.start, early.end, limit)
     second = history.measure(names, late.start, late.end, limit)
-    comparison.is_sum(whole, first, second)
+    report_laws.is_sum(whole, first, second)
   }
 
   if history.measure(names, early.start, late.end, limit) returns whole
       and history.measure(names, early.start, early.end, limit) returns first
       and history.measure(names, late.start, late.end, limit) returns second {
     window = Window { start: early.start, end: late.end }
-    comparison.reports_join(whole, first, second, history.inputs(names), window, early, late, limit)
+    report_laws.reports_join(
+      whole,
+      first,
+      second,
+      history.inputs(names),
+      window,
+      early,
+      late,
+      limit,
+    )
   }
 }
 
@@ -370,11 +379,11 @@ pub proof fn order_of_recording_changes_no_breach(
   a = history_after(calls)
   b = history_after(reordered)
   prove every name: Text {
-    comparison.look_alike(a.source(name), b.source(name), window)
+    report_laws.look_alike(a.source(name), b.source(name), window)
   } by {
-    comparison.reordered_parts(calls, reordered, call => call.delivered(name))
-    comparison.reordered_parts(calls, reordered, call => call.instant(name))
-    comparison.reordering_looks_alike(a.source(name), b.source(name), window)
+    report_laws.reordered_parts(calls, reordered, call => call.delivered(name))
+    report_laws.reordered_parts(calls, reordered, call => call.instant(name))
+    report_laws.reordering_looks_alike(a.source(name), b.source(name), window)
   }
 
   if a.list_breaches(names, window.start, window.end, limit) returns first
@@ -416,19 +425,24 @@ fn Twins.record(edit self, call: Call) {
   make_call(edit @forgetful, call)
   make_call(edit @complete, call)
   prove every name: Text {
-    comparison.stands_in_for(@forgetful.source(name), @complete.source(name), @forgetful.cutoff)
+    report_laws.stands_in_for(@forgetful.source(name), @complete.source(name), @forgetful.cutoff)
   } by {
     spec kept = (old self).forgetful.source(name)
     spec complete = (old self).complete.source(name)
     if @forgetful.cutoff is some(cutoff) {
       // The call adds the same to both twins' arrivals, and to their creations.
-      comparison.recording_loses_nothing(
+      report_laws.recording_loses_nothing(
         kept.delivered,
         complete.delivered,
         call.delivered(name),
         cutoff,
       )
-      comparison.recording_loses_nothing(kept.instant, complete.instant, call.instant(name), cutoff)
+      report_laws.recording_loses_nothing(
+        kept.instant,
+        complete.instant,
+        call.instant(name),
+        cutoff,
+      )
     }
   }
 }
@@ -444,7 +458,7 @@ fn Twins.forget_before(edit self, cutoff: Moment) {
   prove every name: Text {
     meaning.is_left_of(@forgetful.source(name), @complete.source(name), latest)
   } by {
-    comparison.forgetting_again(
+    report_laws.forgetting_again(
       @forgetful.source(name),
       before.source(name),
       @complete.source(name),
@@ -456,7 +470,7 @@ fn Twins.forget_before(edit self, cutoff: Moment) {
 
 spec fn Twins.agree(self) -> Bool {
   @complete.cutoff is none and every name: Text {
-    comparison.stands_in_for(@forgetful.source(name), @complete.source(name), @forgetful.cutoff)
+    report_laws.stands_in_for(@forgetful.source(name), @complete.source(name), @forgetful.cutoff)
   }
 }
 
@@ -490,12 +504,12 @@ pub proof fn forgetting_changes_no_report(
   if a.measure(names, window.start, window.end, limit) returns first
       and b.measure(names, window.start, window.end, limit) returns second {
     prove every name: Text {
-      comparison.look_alike(a.source(name), b.source(name), window)
+      report_laws.look_alike(a.source(name), b.source(name), window)
     } by {
-      comparison.stand_in_looks_alike(a.source(name), b.source(name), a.cutoff, window)
+      report_laws.stand_in_looks_alike(a.source(name), b.source(name), a.cutoff, window)
     }
 
-    comparison.same_report(first, second, a.inputs(names), b.inputs(names), window, limit)
+    report_laws.same_report(first, second, a.inputs(names), b.inputs(names), window, limit)
   }
 }
 
@@ -516,9 +530,9 @@ pub proof fn forgetting_changes_no_breach(
   if a.list_breaches(names, window.start, window.end, limit) returns first
       and b.list_breaches(names, window.start, window.end, limit) returns second {
     prove every name: Text {
-      comparison.look_alike(a.source(name), b.source(name), window)
+      report_laws.look_alike(a.source(name), b.source(name), window)
     } by {
-      comparison.stand_in_looks_alike(a.source(name), b.source(name), a.cutoff, window)
+      report_laws.stand_in_looks_alike(a.source(name), b.source(name), a.cutoff, window)
     }
 
     breach_laws.same_list(first, second, a.inputs(names), b.inputs(names), window, limit)
@@ -556,20 +570,20 @@ pub proof fn restarting_changes_no_answer(
     b = rebuilt.forgetful
     if a.cutoff is some(cutoff) and window.start < cutoff { return }
     prove every name: Text {
-      comparison.look_alike(a.source(name), b.source(name), window)
+      report_laws.look_alike(a.source(name), b.source(name), window)
     } by {
       spec all = original.complete.source(name)
       spec kept = rebuilt.complete.source(name)
-      comparison.stand_in_looks_alike(a.source(name), all, a.cutoff, window)
-      comparison.stand_in_looks_alike(b.source(name), kept, b.cutoff, window)
+      report_laws.stand_in_looks_alike(a.source(name), all, a.cutoff, window)
+      report_laws.stand_in_looks_alike(b.source(name), kept, b.cutoff, window)
       enough_covers(accepted_calls(restarted), accepted_calls(unbroken), name, moment)
       enough_has_every_arrival(accepted_calls(restarted), accepted_calls(unbroken), name, moment)
-      comparison.cover_looks_alike(kept, all, moment, window)
+      report_laws.cover_looks_alike(kept, all, moment, window)
     }
 
     if a.measure(names, window.start, window.end, limit) returns first
         and b.measure(names, window.start, window.end, limit) returns second {
-      comparison.same_report(first, second, a.inputs(names), b.inputs(names), window, limit)
+      report_laws.same_report(first, second, a.inputs(names), b.inputs(names), window, limit)
     }
 
     if a.list_breaches(names, window.start, window.end, limit) returns first
@@ -618,13 +632,13 @@ spec fn Call.can_replace(self, other: Call, moment: Moment) -> Bool {
 
 proof fn enough_covers(stored: [Call], calls: [Call], name: Str, moment: Moment) {
   require is_enough(stored, calls, moment), every call in calls { call.is_accepted() }
-  claim comparison.covers(
+  claim report_laws.covers(
     stored.flat_map(call => call.delivered(name)),
     calls.flat_map(call => call.delivered(name)),
     moment,
   )
 
-  claim comparison.covers(
+  claim report_laws.covers(
     stored.flat_map(call => call.instant(name)),
     calls.flat_map(call => call.instant(name)),
     moment,
@@ -642,7 +656,7 @@ proof fn enough_has_every_arrival(stored: [Call], calls: [Call], name: Str, mome
 
   arrivals_are_recent(stored, name, moment)
   arrivals_are_recent(calls, name, moment)  // So both sides come from the same calls.
-  comparison.reordered_parts(
+  report_laws.reordered_parts(
     recent(stored, moment),
     recent(calls, moment),
     call => call.delivered(name),

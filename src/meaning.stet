@@ -1,6 +1,6 @@
 // What the measures mean, one microsecond at a time. Only claims use these definitions. A tick is a
 // microsecond, counted from the epoch.
-part lemmas/meaning, lemmas/consistency
+part lemmas/meaning
 
 import ./report { Report, SourceReport }
 import ./source { Input, Source }
@@ -160,23 +160,6 @@ pub spec fn is_right(report: Report, inputs: [Input], window: Window, limit: Dur
     and is_most_blamed(report.most_to_blame, report.sources)
 }
 
-// What a reader of a report takes for granted. This uses none of the definitions above, and no
-// helper of the code's, so it doesn't share their mistakes.
-pub spec fn is_consistent(report: Report, window: Window, limit: Duration) -> Bool {
-  report.known.micros() + report.unknown.micros() == window.end.micros() - window.start.micros()
-    and 0s <= report.over_limit <= report.known
-    and (report.age is none) == (report.known == 0s)
-    and (report.most_to_blame is none) == (report.known == 0s)
-    and (every source in report.sources { source.unknown <= report.unknown })
-    and (every source in report.sources { 0s <= source.blamed <= report.known })
-    and (every source in report.sources { 0 <= source.wasted <= source.received })
-    and if report.age is some(age) {
-      age.average <= age.peak and (report.over_limit > 0s) == (age.peak > limit)
-    } else {
-      report.total.doubled_square_micros == 0
-    }
-}
-
 pub spec fn arrivals_from(updates: [Update], cutoff: Moment) -> [Update] {
   updates.filter(update => update.arrived >= cutoff)
 }
@@ -212,23 +195,4 @@ pub spec fn lists_in_order(listed: [Str], names: [Str]) -> Bool {
         first_mention(names, listed[i]) < first_mention(names, listed[j])
       }
     }
-}
-
-// An update that's no newer than one which had arrived by then makes no difference at any time.
-pub proof fn overtaken_update_changes_nothing(updates: [Update], late: Update) {
-  require any other in updates {
-    other.arrived <= late.arrived and other.created >= late.created
-  }
-
-  claim every tick: Int { newest(updates + [late], tick) == newest(updates, tick) }
-}
-
-// One more update never makes a source older, or unknown again.
-pub proof fn extra_update_never_hurts(updates: [Update], extra: Update, tick: Int) {
-  claim newest(updates + [extra], tick) >= newest(updates, tick)
-}
-
-pub proof fn order_changes_nothing(updates: [Update], reordered: [Update], tick: Int) {
-  require is_permutation(updates, reordered)
-  claim newest(updates, tick) == newest(reordered, tick)
 }

@@ -9,3 +9,8 @@ pub fn Window.length(self) -> Duration { @end - @start }
 pub spec fn Window.has_tick(self, tick: Int) -> Bool { @start.micros() <= tick < @end.micros() }
 
 pub spec fn Window.ticks(self) -> [Int] { range_list(@start.micros(), @end.micros()) }
+
+// Whether two windows, laid end to end, make up a whole one.
+pub spec fn is_cut(whole: Window, first: Window, second: Window) -> Bool {
+  whole.start == first.start and first.end == second.start and second.end == whole.end
+}

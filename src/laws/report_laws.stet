@@ -1,15 +1,33 @@
-// How two reports can compare. The laws in proved.stet are stated in these terms.
-part lemmas/same_freshness, lemmas/reordering, lemmas/extra_update, lemmas/joining
-part lemmas/forgetting, lemmas/restarting
+// The terms in which proved.stet states its laws about `measure`.
+part lemmas/report_consistency, lemmas/report_joining, lemmas/same_freshness, lemmas/reordering
+part lemmas/extra_update, lemmas/forgetting, lemmas/restarting
 
-import ./meaning {
-  actual_ages, arrivals_from, blamed_ticks, describes_input, is_left_of, is_nearest_mean, is_right,
-  known_ticks, loses_nothing, newest, no_update, production_ages, shown, shown_instantly,
+import ../meaning {
+  actual_ages, arrivals_from, blamed_ticks, describes_input, doubled_integral, has_right_ages,
+  is_oldest, is_left_of, is_nearest_mean, is_right, known_ticks, loses_nothing, newest, no_update,
+  production_ages, shown, shown_instantly,
 }
-import ./report { AccumulatedAge, Report, SourceReport }
-import ./source { Input, Source }
-import ./update { Update }
-import ./window { Window }
+import ../report { AccumulatedAge, Report, SourceReport }
+import ../source { Input, Source }
+import ../update { Update }
+import ../window { Window, is_cut }
+
+// What a reader of a report takes for granted. This uses none of the definitions in
+// meaning.stet, and no helper of the code's, so it doesn't share their mistakes.
+pub spec fn is_consistent(report: Report, window: Window, limit: Duration) -> Bool {
+  report.known.micros() + report.unknown.micros() == window.end.micros() - window.start.micros()
+    and 0s <= report.over_limit <= report.known
+    and (report.age is none) == (report.known == 0s)
+    and (report.most_to_blame is none) == (report.known == 0s)
+    and (every source in report.sources { source.unknown <= report.unknown })
+    and (every source in report.sources { 0s <= source.blamed <= report.known })
+    and (every source in report.sources { 0 <= source.wasted <= source.received })
+    and if report.age is some(age) {
+      age.average <= age.peak and (report.over_limit > 0s) == (age.peak > limit)
+    } else {
+      report.total.doubled_square_micros == 0
+    }
+}
 
 // They agree on everything but the counts of updates, and how the age is divided into shares.
 pub spec fn are_equally_fresh(a: Report, b: Report) -> Bool {

@@ -1,5 +1,5 @@
 // A source that has forgotten goes on looking like one that hasn't, from its cutoff on.
-part of comparison
+part of report_laws
 
 // Without a cutoff, nothing has been forgotten.
 pub spec fn stands_in_for(kept: Source, complete: Source, cutoff: Moment?) -> Bool {

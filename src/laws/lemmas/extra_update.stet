@@ -1,5 +1,14 @@
 // What one more update does to a report, if it doesn't make its source any fresher.
-part of comparison
+part of report_laws
+
+// An update that's no newer than one which had arrived by then makes no difference at any time.
+pub proof fn overtaken_update_changes_nothing(updates: [Update], late: Update) {
+  require any other in updates {
+    other.arrived <= late.arrived and other.created >= late.created
+  }
+
+  claim every tick: Int { newest(updates + [late], tick) == newest(updates, tick) }
+}
 
 pub proof fn production_never_rises(a: [Input], b: [Input], window: Window) {
   require show_the_same(a, b, window)

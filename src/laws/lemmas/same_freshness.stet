@@ -1,5 +1,5 @@
 // A report's ages and blame depend only on each input's newest update at each tick.
-part of comparison
+part of report_laws
 
 // The tick before the window counts, since it decides what's wasted and what's carried in.
 pub spec fn have_same_newest(a: [Update], b: [Update], window: Window) -> Bool {

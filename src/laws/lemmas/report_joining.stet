@@ -1,9 +1,5 @@
 // Every measure of a window can be split at any moment in it.
-part of comparison
-
-pub spec fn is_cut(whole: Window, first: Window, second: Window) -> Bool {
-  whole.start == first.start and first.end == second.start and second.end == whole.end
-}
+part of report_laws
 
 pub proof fn reports_join(
   whole: Report,

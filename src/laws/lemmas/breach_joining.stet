@@ -11,7 +11,7 @@ pub proof fn lists_join(
   late: Window,
   limit: Duration,
 ) {
-  require comparison.is_cut(window, early, late), is_right(whole, inputs, window, limit)
+  require is_cut(window, early, late), is_right(whole, inputs, window, limit)
   require is_right(first, inputs, early, limit), is_right(second, inputs, late, limit)
   claim is_sum(whole, first, second)
 

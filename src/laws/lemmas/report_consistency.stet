@@ -1,5 +1,5 @@
 // A report that's right doesn't contradict itself.
-part of meaning
+part of report_laws
 
 pub proof fn right_report_is_consistent(
   report: Report,

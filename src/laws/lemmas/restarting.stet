@@ -1,5 +1,5 @@
 // A source that's given only some of its updates again can look the same from a moment on.
-part of comparison
+part of report_laws
 
 // Nothing is made up, and each update is either kept, or no newer than an old one that is.
 pub spec fn covers(kept: [Update], updates: [Update], moment: Moment) -> Bool {

@@ -1,22 +1,21 @@
-// What follows from a list of breaches being right. The laws in proved.stet are stated in these
-// terms.
+// The terms in which proved.stet states its laws about `list_breaches`.
 part lemmas/breach_lengths
 part lemmas/breach_consistency
 part lemmas/breach_joining
 part lemmas/breach_reordering
 part lemmas/breach_split
 
-import ./breach_meaning {
+import ../breach_meaning {
   are_charges, are_the_breaches, charged_inputs, describes_breach, has_right_totals, is_breached,
   is_breached_instantly, is_charge, is_charged, is_charged_instantly, is_culprit, is_ever_charged,
   is_right, is_view_time, ticks_of,
 }
-import ./breach_report { Breach, BreachReport, Charge, TimeOver }
-import ./comparison
-import ./meaning { newest, no_update, shown, shown_instantly }
-import ./report { Report }
-import ./source { Input }
-import ./window { Window }
+import ../breach_report { Breach, BreachReport, Charge, TimeOver }
+import ../meaning { newest, no_update, shown, shown_instantly }
+import ../report { Report }
+import ../source { Input }
+import ../window { Window, is_cut }
+import ./report_laws
 
 // Listing and measuring tell the same story.
 pub spec fn agrees_with(listed: BreachReport, measured: Report) -> Bool {

@@ -1,5 +1,5 @@
 // A report only depends on how its inputs look in its window, and so not on their updates' order.
-part of comparison
+part of report_laws
 
 pub proof fn same_report(
   first: Report,
