@@ -1,6 +1,11 @@
 // Laws about several calls, each stated on the real methods of a History. This file is only here
 // for its proofs, and the package's users can't import it.
 import ./src/laws/breach_laws
+import ./src/laws/lemmas/likeness
+import ./src/laws/lemmas/reordering
+import ./src/laws/lemmas/extra_update
+import ./src/laws/lemmas/forgetting
+import ./src/laws/lemmas/restarting
 import ./src/laws/report_laws { are_equally_fresh, shifts_only_to_delivery, wastes_more }
 import ./src/meaning
 import ./src/update { Update }
@@ -93,13 +98,13 @@ pub proof fn order_of_recording_changes_no_report(
   a = history_after(calls)
   b = history_after(reordered)
   prove every name: Text {
-    report_laws.look_alike(a.source(name), b.source(name), window)
+    likeness.are_interchangeable(a.source(name), b.source(name), window)
   } by {
-    report_laws.reordered_parts(calls, reordered, call => call.delivered(name))
-    report_laws.reordered_parts(calls, reordered, call => call.instant(name))
+    reordering.reordered_parts(calls, reordered, call => call.delivered(name))
+    reordering.reordered_parts(calls, reordered, call => call.instant(name))
 
     // No definition depends on the order of a source's updates.
-    report_laws.reordering_looks_alike(a.source(name), b.source(name), window)
+    reordering.reordering_is_interchangeable(a.source(name), b.source(name), window)
   }
 
   if a.measure(names, window.start, window.end, limit) returns first
@@ -137,8 +142,8 @@ pub proof fn overtaken_update_is_wasted(
       and changed.measure(names, window.start, window.end, limit) returns after {
     a = history.inputs(names)
     b = changed.inputs(names)
-    report_laws.overtaken_update_changes_nothing(history.source(source).delivered, late)
-    prove report_laws.show_the_same(a, b, window)
+    extra_update.overtaken_update_changes_nothing(history.source(source).delivered, late)
+    prove likeness.agree_as_delivered(a, b, window)
     report_laws.same_freshness(before, after, a, b, window, limit)
     report_laws.production_never_rises(a, b, window)
     prove every i, input in before.sources {
@@ -179,7 +184,7 @@ pub proof fn undelivered_update_improves_nothing(
       and changed.measure(names, window.start, window.end, limit) returns after {
     a = history.inputs(names)
     b = changed.inputs(names)
-    prove report_laws.show_the_same(a, b, window)
+    prove likeness.agree_as_delivered(a, b, window)
     report_laws.same_freshness(before, after, a, b, window, limit)
     report_laws.production_never_rises(a, b, window)
     prove every i, input in before.sources { wastes_more(input, after.sources[i], 0) } by {
@@ -211,7 +216,7 @@ pub proof fn late_update_changes_only_the_split(
   if with_call(history, call) returns changed {
     a = history.inputs(names)
     b = changed.inputs(names)
-    prove report_laws.show_the_same(a, b, window)
+    prove likeness.agree_as_delivered(a, b, window)
     if history.measure(names, window.start, window.end, limit) returns before
         and changed.measure(names, window.start, window.end, limit) returns after {
       report_laws.same_freshness(before, after, a, b, window, limit)
@@ -254,7 +259,7 @@ pub proof fn later_update_changes_nothing(
     a = history.inputs(names)
     b = changed.inputs(names)
     prove every name: Text {
-      report_laws.look_alike(history.source(name), changed.source(name), window)
+      likeness.are_interchangeable(history.source(name), changed.source(name), window)
     }
 
     if history.measure(names, window.start, window.end, limit) returns before
@@ -379,11 +384,11 @@ pub proof fn order_of_recording_changes_no_breach(
   a = history_after(calls)
   b = history_after(reordered)
   prove every name: Text {
-    report_laws.look_alike(a.source(name), b.source(name), window)
+    likeness.are_interchangeable(a.source(name), b.source(name), window)
   } by {
-    report_laws.reordered_parts(calls, reordered, call => call.delivered(name))
-    report_laws.reordered_parts(calls, reordered, call => call.instant(name))
-    report_laws.reordering_looks_alike(a.source(name), b.source(name), window)
+    reordering.reordered_parts(calls, reordered, call => call.delivered(name))
+    reordering.reordered_parts(calls, reordered, call => call.instant(name))
+    reordering.reordering_is_interchangeable(a.source(name), b.source(name), window)
   }
 
   if a.list_breaches(names, window.start, window.end, limit) returns first
@@ -425,24 +430,19 @@ fn Twins.record(edit self, call: Call) {
   make_call(edit @forgetful, call)
   make_call(edit @complete, call)
   prove every name: Text {
-    report_laws.stands_in_for(@forgetful.source(name), @complete.source(name), @forgetful.cutoff)
+    forgetting.stands_in_for(@forgetful.source(name), @complete.source(name), @forgetful.cutoff)
   } by {
     spec kept = (old self).forgetful.source(name)
     spec complete = (old self).complete.source(name)
     if @forgetful.cutoff is some(cutoff) {
       // The call adds the same to both twins' arrivals, and to their creations.
-      report_laws.recording_loses_nothing(
+      forgetting.recording_loses_nothing(
         kept.delivered,
         complete.delivered,
         call.delivered(name),
         cutoff,
       )
-      report_laws.recording_loses_nothing(
-        kept.instant,
-        complete.instant,
-        call.instant(name),
-        cutoff,
-      )
+      forgetting.recording_loses_nothing(kept.instant, complete.instant, call.instant(name), cutoff)
     }
   }
 }
@@ -458,7 +458,7 @@ fn Twins.forget_before(edit self, cutoff: Moment) {
   prove every name: Text {
     meaning.is_left_of(@forgetful.source(name), @complete.source(name), latest)
   } by {
-    report_laws.forgetting_again(
+    forgetting.forgetting_again(
       @forgetful.source(name),
       before.source(name),
       @complete.source(name),
@@ -470,7 +470,7 @@ fn Twins.forget_before(edit self, cutoff: Moment) {
 
 spec fn Twins.agree(self) -> Bool {
   @complete.cutoff is none and every name: Text {
-    report_laws.stands_in_for(@forgetful.source(name), @complete.source(name), @forgetful.cutoff)
+    forgetting.stands_in_for(@forgetful.source(name), @complete.source(name), @forgetful.cutoff)
   }
 }
 
@@ -504,9 +504,9 @@ pub proof fn forgetting_changes_no_report(
   if a.measure(names, window.start, window.end, limit) returns first
       and b.measure(names, window.start, window.end, limit) returns second {
     prove every name: Text {
-      report_laws.look_alike(a.source(name), b.source(name), window)
+      likeness.are_interchangeable(a.source(name), b.source(name), window)
     } by {
-      report_laws.stand_in_looks_alike(a.source(name), b.source(name), a.cutoff, window)
+      forgetting.stand_in_is_interchangeable(a.source(name), b.source(name), a.cutoff, window)
     }
 
     report_laws.same_report(first, second, a.inputs(names), b.inputs(names), window, limit)
@@ -530,9 +530,9 @@ pub proof fn forgetting_changes_no_breach(
   if a.list_breaches(names, window.start, window.end, limit) returns first
       and b.list_breaches(names, window.start, window.end, limit) returns second {
     prove every name: Text {
-      report_laws.look_alike(a.source(name), b.source(name), window)
+      likeness.are_interchangeable(a.source(name), b.source(name), window)
     } by {
-      report_laws.stand_in_looks_alike(a.source(name), b.source(name), a.cutoff, window)
+      forgetting.stand_in_is_interchangeable(a.source(name), b.source(name), a.cutoff, window)
     }
 
     breach_laws.same_list(first, second, a.inputs(names), b.inputs(names), window, limit)
@@ -570,15 +570,15 @@ pub proof fn restarting_changes_no_answer(
     b = rebuilt.forgetful
     if a.cutoff is some(cutoff) and window.start < cutoff { return }
     prove every name: Text {
-      report_laws.look_alike(a.source(name), b.source(name), window)
+      likeness.are_interchangeable(a.source(name), b.source(name), window)
     } by {
       spec all = original.complete.source(name)
       spec kept = rebuilt.complete.source(name)
-      report_laws.stand_in_looks_alike(a.source(name), all, a.cutoff, window)
-      report_laws.stand_in_looks_alike(b.source(name), kept, b.cutoff, window)
+      forgetting.stand_in_is_interchangeable(a.source(name), all, a.cutoff, window)
+      forgetting.stand_in_is_interchangeable(b.source(name), kept, b.cutoff, window)
       enough_covers(accepted_calls(restarted), accepted_calls(unbroken), name, moment)
       enough_has_every_arrival(accepted_calls(restarted), accepted_calls(unbroken), name, moment)
-      report_laws.cover_looks_alike(kept, all, moment, window)
+      restarting.cover_is_interchangeable(kept, all, moment, window)
     }
 
     if a.measure(names, window.start, window.end, limit) returns first
@@ -632,13 +632,13 @@ spec fn Call.can_replace(self, other: Call, moment: Moment) -> Bool {
 
 proof fn enough_covers(stored: [Call], calls: [Call], name: Str, moment: Moment) {
   require is_enough(stored, calls, moment), every call in calls { call.is_accepted() }
-  claim report_laws.covers(
+  claim restarting.covers(
     stored.flat_map(call => call.delivered(name)),
     calls.flat_map(call => call.delivered(name)),
     moment,
   )
 
-  claim report_laws.covers(
+  claim restarting.covers(
     stored.flat_map(call => call.instant(name)),
     calls.flat_map(call => call.instant(name)),
     moment,
@@ -656,7 +656,7 @@ proof fn enough_has_every_arrival(stored: [Call], calls: [Call], name: Str, mome
 
   arrivals_are_recent(stored, name, moment)
   arrivals_are_recent(calls, name, moment)  // So both sides come from the same calls.
-  report_laws.reordered_parts(
+  reordering.reordered_parts(
     recent(stored, moment),
     recent(calls, moment),
     call => call.delivered(name),

@@ -15,7 +15,7 @@ import ../meaning { newest, no_update, shown, shown_instantly }
 import ../report { Report }
 import ../source { Input }
 import ../window { Window, is_cut }
-import ./report_laws
+import ./lemmas/likeness
 
 // Listing and measuring tell the same story.
 pub spec fn agrees_with(listed: BreachReport, measured: Report) -> Bool {

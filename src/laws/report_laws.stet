@@ -1,16 +1,18 @@
 // The terms in which proved.stet states its laws about `measure`.
-part lemmas/report_consistency, lemmas/report_joining, lemmas/same_freshness, lemmas/reordering
-part lemmas/extra_update, lemmas/forgetting, lemmas/restarting
+part lemmas/report_comparison, lemmas/report_consistency, lemmas/report_joining
 
 import ../meaning {
-  actual_ages, arrivals_from, blamed_ticks, describes_input, doubled_integral, has_right_ages,
-  is_oldest, is_left_of, is_nearest_mean, is_right, known_ticks, loses_nothing, newest, no_update,
-  production_ages, shown, shown_instantly,
+  actual_ages, blamed_ticks, describes_input, doubled_integral, has_right_ages, is_nearest_mean,
+  is_oldest, is_right, known_ticks, newest, no_update, production_ages, shown, shown_instantly,
 }
 import ../report { AccumulatedAge, Report, SourceReport }
-import ../source { Input, Source }
+import ../source { Input }
 import ../update { Update }
 import ../window { Window, is_cut }
+import ./lemmas/likeness {
+  agree_as_delivered, agree_if_instant, are_interchangeable, have_same_newest, same_shown,
+  same_shown_instantly,
+}
 
 // What a reader of a report takes for granted. This uses none of the definitions in
 // meaning.stet, and no helper of the code's, so it doesn't share their mistakes.

@@ -13,7 +13,7 @@ pub proof fn same_list(
   require is_right(first, a, window, limit), is_right(second, b, window, limit)
   require a.size == b.size
   require every i in 0..a.size {
-    a[i].name == b[i].name and report_laws.look_alike(a[i].source, b[i].source, window)
+    a[i].name == b[i].name and likeness.are_interchangeable(a[i].source, b[i].source, window)
   }
 
   claim first == second
@@ -34,14 +34,14 @@ spec fn are_alike(a: [Input], b: [Input], window: Window) -> Bool {
   have_same_ages(a, b, window)
     and (every tick in first..end { shown_instantly(a, tick) == shown_instantly(b, tick) })
     and every i in 0..a.size {
-      report_laws.have_same_newest(a[i].source.instant, b[i].source.instant, window)
+      likeness.have_same_newest(a[i].source.instant, b[i].source.instant, window)
     }
 }
 
 proof fn views_are_alike(a: [Input], b: [Input], window: Window) {
   require a.size == b.size
   require every i in 0..a.size {
-    a[i].name == b[i].name and report_laws.look_alike(a[i].source, b[i].source, window)
+    a[i].name == b[i].name and likeness.are_interchangeable(a[i].source, b[i].source, window)
   }
 
   claim are_alike(a, b, window)

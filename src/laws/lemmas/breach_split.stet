@@ -10,7 +10,7 @@ pub proof fn same_list_but_for_split(
   limit: Duration,
 ) {
   require is_right(first, a, window, limit), is_right(second, b, window, limit)
-  require report_laws.show_the_same(a, b, window)
+  require likeness.agree_as_delivered(a, b, window)
   claim differ_only_in_split(first, second)
 
   ages_are_the_same(a, b, window)
@@ -26,14 +26,14 @@ pub proof fn same_list_but_for_split(
 
 // Two views have the same age in a window and just before it, and so does each of their inputs.
 spec fn have_same_ages(a: [Input], b: [Input], window: Window) -> Bool {
-  report_laws.show_the_same(a, b, window)
+  likeness.agree_as_delivered(a, b, window)
     and every tick in window.start.micros() - 1..window.end.micros() {
       shown(a, tick) == shown(b, tick)
     }
 }
 
 proof fn ages_are_the_same(a: [Input], b: [Input], window: Window) {
-  require report_laws.show_the_same(a, b, window)
+  require likeness.agree_as_delivered(a, b, window)
   claim have_same_ages(a, b, window)
 }
 

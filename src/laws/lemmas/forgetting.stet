@@ -1,5 +1,9 @@
-// A source that has forgotten goes on looking like one that hasn't, from its cutoff on.
-part of report_laws
+// From its cutoff on, no query can tell a source that has forgotten from one that hasn't.
+import ../../meaning { arrivals_from, is_left_of, loses_nothing }
+import ../../source { Source }
+import ../../update { Update }
+import ../../window { Window }
+import ./likeness { are_interchangeable }
 
 // Without a cutoff, nothing has been forgotten.
 pub spec fn stands_in_for(kept: Source, complete: Source, cutoff: Moment?) -> Bool {
@@ -11,10 +15,15 @@ pub spec fn stands_in_for(kept: Source, complete: Source, cutoff: Moment?) -> Bo
   }
 }
 
-pub proof fn stand_in_looks_alike(kept: Source, complete: Source, cutoff: Moment?, window: Window) {
+pub proof fn stand_in_is_interchangeable(
+  kept: Source,
+  complete: Source,
+  cutoff: Moment?,
+  window: Window,
+) {
   require stands_in_for(kept, complete, cutoff)
   require if cutoff is some(moment) { moment <= window.start }
-  claim look_alike(kept, complete, window)
+  claim are_interchangeable(kept, complete, window)
 
   if cutoff is some(moment) {
     window_has_no_old_arrival(kept.delivered, moment, window)
@@ -22,7 +31,7 @@ pub proof fn stand_in_looks_alike(kept: Source, complete: Source, cutoff: Moment
   }
 }
 
-proof fn window_has_no_old_arrival(updates: [Update], cutoff: Moment, window: Window) {
+pub proof fn window_has_no_old_arrival(updates: [Update], cutoff: Moment, window: Window) {
   require cutoff <= window.start
   claim updates.count(update => window.has_tick(update.arrived.micros()))
     == arrivals_from(updates, cutoff).count(update => window.has_tick(update.arrived.micros()))

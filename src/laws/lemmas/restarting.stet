@@ -1,5 +1,10 @@
-// A source that's given only some of its updates again can look the same from a moment on.
-part of report_laws
+// From the chosen moment on, no query can tell that a source was given only some of its updates.
+import ../../meaning { arrivals_from }
+import ../../source { Source }
+import ../../update { Update }
+import ../../window { Window }
+import ./forgetting { window_has_no_old_arrival }
+import ./likeness { are_interchangeable, have_same_newest }
 
 // Nothing is made up, and each update is either kept, or no newer than an old one that is.
 pub spec fn covers(kept: [Update], updates: [Update], moment: Moment) -> Bool {
@@ -9,7 +14,12 @@ pub spec fn covers(kept: [Update], updates: [Update], moment: Moment) -> Bool {
   }
 }
 
-pub proof fn cover_looks_alike(kept: Source, complete: Source, moment: Moment, window: Window) {
+pub proof fn cover_is_interchangeable(
+  kept: Source,
+  complete: Source,
+  moment: Moment,
+  window: Window,
+) {
   require covers(kept.delivered, complete.delivered, moment)
   require covers(kept.instant, complete.instant, moment)
   require is_permutation(
@@ -18,7 +28,7 @@ pub proof fn cover_looks_alike(kept: Source, complete: Source, moment: Moment, w
   )
 
   require moment <= window.start
-  claim look_alike(kept, complete, window)
+  claim are_interchangeable(kept, complete, window)
 
   cover_has_same_newest(kept.delivered, complete.delivered, moment, window)
   cover_has_same_newest(kept.instant, complete.instant, moment, window)  // This covers the split.
