@@ -228,7 +228,7 @@ pub proof fn late_update_changes_only_the_split(
 
     if history.list_breaches(names, window.start, window.end, limit) returns before
         and changed.list_breaches(names, window.start, window.end, limit) returns after {
-      breach_laws.same_list_but_for_split(before, after, a, b, window, limit)
+      breach_laws.compare_lists(before, after, a, b, window, limit)
     }
   }
 }
@@ -269,7 +269,7 @@ pub proof fn later_update_changes_nothing(
 
     if history.list_breaches(names, window.start, window.end, limit) returns before
         and changed.list_breaches(names, window.start, window.end, limit) returns after {
-      breach_laws.same_list(before, after, a, b, window, limit)
+      breach_laws.compare_lists(before, after, a, b, window, limit)
     }
   }
 }
@@ -393,7 +393,7 @@ pub proof fn order_of_recording_changes_no_breach(
 
   if a.list_breaches(names, window.start, window.end, limit) returns first
       and b.list_breaches(names, window.start, window.end, limit) returns second {
-    breach_laws.same_list(first, second, a.inputs(names), b.inputs(names), window, limit)
+    breach_laws.compare_lists(first, second, a.inputs(names), b.inputs(names), window, limit)
   }
 }
 
@@ -535,7 +535,7 @@ pub proof fn forgetting_changes_no_breach(
       forgetting.stand_in_is_interchangeable(a.source(name), b.source(name), a.cutoff, window)
     }
 
-    breach_laws.same_list(first, second, a.inputs(names), b.inputs(names), window, limit)
+    breach_laws.compare_lists(first, second, a.inputs(names), b.inputs(names), window, limit)
   }
 }
 
@@ -588,7 +588,7 @@ pub proof fn restarting_changes_no_answer(
 
     if a.list_breaches(names, window.start, window.end, limit) returns first
         and b.list_breaches(names, window.start, window.end, limit) returns second {
-      breach_laws.same_list(first, second, a.inputs(names), b.inputs(names), window, limit)
+      breach_laws.compare_lists(first, second, a.inputs(names), b.inputs(names), window, limit)
     }
   }
 }

@@ -1,9 +1,6 @@
 // The terms in which proved.stet states its laws about `list_breaches`.
+part lemmas/breach_comparison, lemmas/breach_consistency, lemmas/breach_joining
 part lemmas/breach_lengths
-part lemmas/breach_consistency
-part lemmas/breach_joining
-part lemmas/breach_reordering
-part lemmas/breach_split
 
 import ../breach_meaning {
   are_charges, are_the_breaches, charged_inputs, describes_breach, has_right_totals, is_breached,
@@ -11,11 +8,11 @@ import ../breach_meaning {
   is_right, is_view_time, ticks_of,
 }
 import ../breach_report { Breach, BreachReport, Charge, TimeOver }
-import ../meaning { newest, no_update, shown, shown_instantly }
+import ../meaning { no_update, shown }
 import ../report { Report }
 import ../source { Input }
 import ../window { Window, is_cut }
-import ./lemmas/likeness
+import ./lemmas/likeness { agree_as_delivered, agree_if_instant, same_shown, same_shown_instantly }
 
 // Listing and measuring tell the same story.
 pub spec fn agrees_with(listed: BreachReport, measured: Report) -> Bool {
@@ -76,9 +73,11 @@ spec fn is_same_but_for_split(a: Breach, b: Breach) -> Bool {
 }
 
 spec fn have_same_totals(a: [Charge], b: [Charge]) -> Bool {
-  a.size == b.size and every i in 0..a.size {
-    a[i].name == b[i].name and a[i].over_limit.total == b[i].over_limit.total
-  }
+  a.size == b.size and every i in 0..a.size { has_same_total(a[i], b[i]) }
+}
+
+spec fn has_same_total(a: Charge, b: Charge) -> Bool {
+  a.name == b.name and a.over_limit.total == b.over_limit.total
 }
 
 // Every time of the whole, and its number of new breaches, is the sum of the parts'.

@@ -61,20 +61,6 @@ proof fn new_breaches_are_onsets(
   onsets_start_breaches(report.breaches, inputs, window, limit)
 }
 
-proof fn breach_starts_at_onset(
-  breaches: [Breach],
-  b: Int,
-  inputs: [Input],
-  window: Window,
-  limit: Duration,
-) {
-  require are_the_breaches(breaches, inputs, window, limit), 0 <= b < breaches.size
-
-  spec start = breaches[b].start.micros()
-  claim is_breached(inputs, start, limit)
-  claim start == window.start.micros() or not is_breached(inputs, start - 1, limit)
-}
-
 proof fn onsets_start_breaches(
   breaches: [Breach],
   inputs: [Input],
