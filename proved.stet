@@ -1,70 +1,18 @@
 // Laws about several calls, each stated on the real methods of a History. This file is only here
 // for its proofs, and the package's users can't import it.
 import ./src/laws/breach_laws
+import ./src/laws/calls { Call, history_after, with_call }
+import ./src/laws/stored { is_enough }
+import ./src/laws/twins { Step, accepted_calls, twins_after }
 import ./src/laws/lemmas/likeness
 import ./src/laws/lemmas/reordering
 import ./src/laws/lemmas/extra_update
 import ./src/laws/lemmas/forgetting
 import ./src/laws/lemmas/restarting
 import ./src/laws/report_laws { are_equally_fresh, shifts_only_to_delivery, wastes_more }
-import ./src/meaning
 import ./src/update { Update }
 import ./src/window { Window }
 import ./staleness { History }
-
-// One call of `record`, or of `record_undelivered` if there's no arrival.
-pub data Call { source: Text, created: Moment, arrived: Moment? }
-
-// Makes the calls on a new history, and carries on past any that are refused.
-pub fn history_after(calls: [Call]) -> History {
-  claim holds_just(result, calls) and result.cutoff is none
-
-  var history = History.new()
-  for index, call in calls {
-    invariant holds_just(history, calls[..index]) and history.cutoff is none
-
-    make_call(edit history, call)
-  }
-
-  history
-}
-
-fn make_call(edit history: History, call: Call) {
-  claim history.cutoff == old history.cutoff
-  claim gains(history, old history, call)
-
-  if call.arrived is some(arrived) {
-    history.record(call.source, call.created, arrived) catch _ {}
-  } else {
-    history.record_undelivered(call.source, call.created)
-  }
-}
-
-spec fn gains(after: History, before: History, call: Call) -> Bool {
-  every name: Text {
-    after.source(name).delivered == before.source(name).delivered + call.delivered(name)
-      and after.source(name).instant == before.source(name).instant + call.instant(name)
-  }
-}
-
-// Every name has the updates that were recorded under it and no others, even one that's never used.
-spec fn holds_just(history: History, calls: [Call]) -> Bool {
-  every name: Text {
-    history.source(name).delivered == calls.flat_map(call => call.delivered(name))
-      and history.source(name).instant == calls.flat_map(call => call.instant(name))
-  }
-}
-
-spec fn Call.delivered(self, name: Str) -> [Update] {
-  arrived = @arrived else return []
-  if @source != name or arrived < @created { return [] }
-  [Update { created: @created, arrived }]
-}
-
-spec fn Call.instant(self, name: Str) -> [Update] {
-  if @source != name or (@arrived is some(arrived) and arrived < @created) { return [] }
-  [Update { created: @created, arrived: @created }]
-}
 
 // No report contradicts itself, as by a peak over the limit with no time over it.
 pub proof fn every_report_is_consistent(
@@ -274,11 +222,6 @@ pub proof fn later_update_changes_nothing(
   }
 }
 
-// It's undelivered, or arrives at or after the window's end.
-spec fn Call.misses(self, window: Window) -> Bool {
-  if @arrived is some(arrived) { arrived >= window.end }
-}
-
 // Two windows that are laid end to end add up to the whole, so nothing is lost or counted twice.
 pub proof fn adjacent_windows_add_up(
   history: History,
@@ -397,96 +340,6 @@ pub proof fn order_of_recording_changes_no_breach(
   }
 }
 
-pub type Step = record(Call) | forget(Moment)
-
-// Two histories that are given the same updates. Only one of them is ever told to forget.
-pub data Twins { forgetful: History, complete: History }
-
-pub fn twins_after(steps: [Step]) -> Twins {
-  claim result.agree() and is_latest(result.forgetful.cutoff, steps)
-  claim holds_just(result.complete, accepted_calls(steps))
-
-  // Just after forgetting, what's held is bounded by the recorded updates that aren't old.
-  claim if steps.last() is some(:forget(_)) { result.have_just_forgotten() }
-
-  var twins = Twins { forgetful: History.new(), complete: History.new() }
-  for index, step in steps {
-    invariant holds_just(twins.complete, accepted_calls(steps[..index]))
-
-    match step {
-      :record(call) => twins.record(call)
-      :forget(cutoff) => twins.forget_before(cutoff)
-    }
-  }
-
-  twins
-}
-
-fn Twins.record(edit self, call: Call) {
-  proved require @agree()
-  claim @agree() and @forgetful.cutoff == old @forgetful.cutoff
-  claim gains(@complete, old @complete, call)
-
-  make_call(edit @forgetful, call)
-  make_call(edit @complete, call)
-  prove every name: Text {
-    forgetting.stands_in_for(@forgetful.source(name), @complete.source(name), @forgetful.cutoff)
-  } by {
-    spec kept = (old self).forgetful.source(name)
-    spec complete = (old self).complete.source(name)
-    if @forgetful.cutoff is some(cutoff) {
-      // The call adds the same to both twins' arrivals, and to their creations.
-      forgetting.recording_loses_nothing(
-        kept.delivered,
-        complete.delivered,
-        call.delivered(name),
-        cutoff,
-      )
-      forgetting.recording_loses_nothing(kept.instant, complete.instant, call.instant(name), cutoff)
-    }
-  }
-}
-
-fn Twins.forget_before(edit self, cutoff: Moment) {
-  proved require @agree()
-  claim @agree() and @have_just_forgotten()
-  claim @forgetful.cutoff == max(cutoff, (old self).forgetful.cutoff else cutoff)
-
-  spec before = @forgetful
-  @forgetful.forget_before(cutoff)
-  spec latest = @forgetful.cutoff else cutoff
-  prove every name: Text {
-    meaning.is_left_of(@forgetful.source(name), @complete.source(name), latest)
-  } by {
-    forgetting.forgetting_again(
-      @forgetful.source(name),
-      before.source(name),
-      @complete.source(name),
-      before.cutoff,
-      latest,
-    )
-  }
-}
-
-spec fn Twins.agree(self) -> Bool {
-  @complete.cutoff is none and every name: Text {
-    forgetting.stands_in_for(@forgetful.source(name), @complete.source(name), @forgetful.cutoff)
-  }
-}
-
-spec fn Twins.have_just_forgotten(self) -> Bool {
-  @forgetful.cutoff is some(cutoff) and every name: Text {
-    meaning.is_left_of(@forgetful.source(name), @complete.source(name), cutoff)
-  }
-}
-
-// Whether a cutoff is the latest that any of the steps gave.
-spec fn is_latest(cutoff: Moment?, steps: [Step]) -> Bool {
-  (every step in steps {
-    if step is :forget(given) { cutoff is some(latest) and given <= latest }
-  }) and if cutoff is some(latest) { steps.has(:forget(latest)) }
-}
-
 // However recording and forgetting are mixed, a report is the one that keeping everything gives.
 pub proof fn forgetting_changes_no_report(
   steps: [Step],
@@ -576,8 +429,13 @@ pub proof fn restarting_changes_no_answer(
       spec kept = rebuilt.complete.source(name)
       forgetting.stand_in_is_interchangeable(a.source(name), all, a.cutoff, window)
       forgetting.stand_in_is_interchangeable(b.source(name), kept, b.cutoff, window)
-      enough_covers(accepted_calls(restarted), accepted_calls(unbroken), name, moment)
-      enough_has_every_arrival(accepted_calls(restarted), accepted_calls(unbroken), name, moment)
+      restarting.enough_covers(accepted_calls(restarted), accepted_calls(unbroken), name, moment)
+      restarting.enough_has_every_arrival(
+        accepted_calls(restarted),
+        accepted_calls(unbroken),
+        name,
+        moment,
+      )
       restarting.cover_is_interchangeable(kept, all, moment, window)
     }
 
@@ -593,83 +451,6 @@ pub proof fn restarting_changes_no_answer(
   }
 }
 
-spec fn accepted_calls(steps: [Step]) -> [Call] {
-  claim every call in result { call.is_accepted() }
-
-  last = steps.last() else return []
-  earlier = accepted_calls(steps[..steps.size - 1])
-  if last is :record(call) and call.is_accepted() { earlier + [call] } else { earlier }
-}
-
-spec fn Call.is_accepted(self) -> Bool {
-  if @arrived is some(arrived) { @created <= arrived }
-}
-
-spec fn Call.is_old(self, moment: Moment) -> Bool { (@arrived else @created) < moment }
-
-// What the README says to store: each update that isn't old, and of a source's old ones, the last
-// created that arrived and the last created that didn't. Other old ones may be there too.
-spec fn is_enough(stored: [Call], calls: [Call], moment: Moment) -> Bool {
-  (every kept in stored { calls.has(kept) })
-    and is_permutation(recent(stored, moment), recent(calls, moment))
-    and every call in calls {
-      if call.is_old(moment) {
-        any kept in stored { kept.can_replace(call, moment) }
-      }
-    }
-}
-
-spec fn recent(calls: [Call], moment: Moment) -> [Call] {
-  calls.filter(call => not call.is_old(moment))
-}
-
-spec fn Call.can_replace(self, other: Call, moment: Moment) -> Bool {
-  @is_old(moment)
-    and @source == other.source
-    and (@arrived is none) == (other.arrived is none)
-    and @created >= other.created
-}
-
-proof fn enough_covers(stored: [Call], calls: [Call], name: Str, moment: Moment) {
-  require is_enough(stored, calls, moment), every call in calls { call.is_accepted() }
-  claim restarting.covers(
-    stored.flat_map(call => call.delivered(name)),
-    calls.flat_map(call => call.delivered(name)),
-    moment,
-  )
-
-  claim restarting.covers(
-    stored.flat_map(call => call.instant(name)),
-    calls.flat_map(call => call.instant(name)),
-    moment,
-  )
-
-  prove every call in calls { call.is_old(moment) or stored.has(call) }
-}
-
-proof fn enough_has_every_arrival(stored: [Call], calls: [Call], name: Str, moment: Moment) {
-  require is_permutation(recent(stored, moment), recent(calls, moment))
-  claim is_permutation(
-    meaning.arrivals_from(stored.flat_map(call => call.delivered(name)), moment),
-    meaning.arrivals_from(calls.flat_map(call => call.delivered(name)), moment),
-  )
-
-  arrivals_are_recent(stored, name, moment)
-  arrivals_are_recent(calls, name, moment)  // So both sides come from the same calls.
-  reordering.reordered_parts(
-    recent(stored, moment),
-    recent(calls, moment),
-    call => call.delivered(name),
-  )
-}
-
-proof fn arrivals_are_recent(calls: [Call], name: Str, moment: Moment) {
-  claim meaning.arrivals_from(calls.flat_map(call => call.delivered(name)), moment)
-    == recent(calls, moment).flat_map(call => call.delivered(name))
-
-  if not calls.is_empty() { arrivals_are_recent(calls[..calls.size - 1], name, moment) }
-}
-
 // A claim can't make a call that edits a history, so these make it on a copy.
 fn with_update(take history: History, source: Str, update: Update) -> History {
   history.record(source, update.created, update.arrived)
@@ -678,10 +459,5 @@ fn with_update(take history: History, source: Str, update: Update) -> History {
 
 fn with_undelivered(take history: History, source: Str, created: Moment) -> History {
   history.record_undelivered(source, created)
-  history
-}
-
-fn with_call(take history: History, call: Call) -> History {
-  make_call(edit history, call)
   history
 }

@@ -3,8 +3,11 @@ import ../../meaning { arrivals_from }
 import ../../source { Source }
 import ../../update { Update }
 import ../../window { Window }
+import ../calls { Call }
+import ../stored { is_enough, recent }
 import ./forgetting { window_has_no_old_arrival }
 import ./likeness { are_interchangeable, have_same_newest }
+import ./reordering { reordered_parts }
 
 // Nothing is made up, and each update is either kept, or no newer than an old one that is.
 pub spec fn covers(kept: [Update], updates: [Update], moment: Moment) -> Bool {
@@ -39,4 +42,40 @@ pub proof fn cover_is_interchangeable(
 proof fn cover_has_same_newest(kept: [Update], updates: [Update], moment: Moment, window: Window) {
   require covers(kept, updates, moment), moment <= window.start
   claim have_same_newest(kept, updates, window)
+}
+
+pub proof fn enough_covers(stored: [Call], calls: [Call], name: Str, moment: Moment) {
+  require is_enough(stored, calls, moment), every call in calls { call.is_accepted() }
+  claim covers(
+    stored.flat_map(call => call.delivered(name)),
+    calls.flat_map(call => call.delivered(name)),
+    moment,
+  )
+
+  claim covers(
+    stored.flat_map(call => call.instant(name)),
+    calls.flat_map(call => call.instant(name)),
+    moment,
+  )
+
+  prove every call in calls { call.is_old(moment) or stored.has(call) }
+}
+
+pub proof fn enough_has_every_arrival(stored: [Call], calls: [Call], name: Str, moment: Moment) {
+  require is_permutation(recent(stored, moment), recent(calls, moment))
+  claim is_permutation(
+    arrivals_from(stored.flat_map(call => call.delivered(name)), moment),
+    arrivals_from(calls.flat_map(call => call.delivered(name)), moment),
+  )
+
+  arrivals_are_recent(stored, name, moment)
+  arrivals_are_recent(calls, name, moment)  // So both sides come from the same calls.
+  reordered_parts(recent(stored, moment), recent(calls, moment), call => call.delivered(name))
+}
+
+proof fn arrivals_are_recent(calls: [Call], name: Str, moment: Moment) {
+  claim arrivals_from(calls.flat_map(call => call.delivered(name)), moment)
+    == recent(calls, moment).flat_map(call => call.delivered(name))
+
+  if not calls.is_empty() { arrivals_are_recent(calls[..calls.size - 1], name, moment) }
 }
