@@ -4,6 +4,7 @@ import ./src/laws/breach_laws
 import ./src/laws/calls { Call, history_after, with_call }
 import ./src/laws/stored { is_enough }
 import ./src/laws/twins { Step, accepted_calls, twins_after }
+import ./src/laws/lemmas/histories { same_answers }
 import ./src/laws/lemmas/likeness
 import ./src/laws/lemmas/reordering
 import ./src/laws/lemmas/extra_update
@@ -30,35 +31,29 @@ pub proof fn every_report_is_consistent(
   }
 }
 
-// The same calls in any order give the same report, in every field.
-pub proof fn order_of_recording_changes_no_report(
+// The same calls in any order give the same answers, in every field.
+pub proof fn order_of_recording_changes_no_answer(
   calls: [Call],
   reordered: [Call],
   names: [Str],
   window: Window,
   limit: Duration,
 ) {
+  spec a = history_after(calls)
+  spec b = history_after(reordered)
+
   require is_permutation(calls, reordered)
-  claim if history_after(calls).measure(names, window.start, window.end, limit) returns report {
-    history_after(reordered).measure(names, window.start, window.end, limit) == report
+
+  claim if a.measure(names, window.start, window.end, limit) returns report {
+    b.measure(names, window.start, window.end, limit) == report
   }
 
-  a = history_after(calls)
-  b = history_after(reordered)
-  prove every name: Text {
-    likeness.are_interchangeable(a.source(name), b.source(name), window)
-  } by {
-    reordering.reordered_parts(calls, reordered, call => call.delivered(name))
-    reordering.reordered_parts(calls, reordered, call => call.instant(name))
-
-    // No definition depends on the order of a source's updates.
-    reordering.reordering_is_interchangeable(a.source(name), b.source(name), window)
+  claim if a.list_breaches(names, window.start, window.end, limit) returns report {
+    b.list_breaches(names, window.start, window.end, limit) == report
   }
 
-  if a.measure(names, window.start, window.end, limit) returns first
-      and b.measure(names, window.start, window.end, limit) returns second {
-    report_laws.same_report(first, second, a.inputs(names), b.inputs(names), window, limit)
-  }
+  reordering.histories_are_interchangeable(a, b, calls, reordered, window)
+  same_answers(a, b, names, window, limit)
 }
 
 // An update that's no newer than one which had arrived by then improves nothing. It's counted as
@@ -203,23 +198,7 @@ pub proof fn later_update_changes_nothing(
     with_call(history, call).list_breaches(names, window.start, window.end, limit) == before
   }
 
-  if with_call(history, call) returns changed {
-    a = history.inputs(names)
-    b = changed.inputs(names)
-    prove every name: Text {
-      likeness.are_interchangeable(history.source(name), changed.source(name), window)
-    }
-
-    if history.measure(names, window.start, window.end, limit) returns before
-        and changed.measure(names, window.start, window.end, limit) returns after {
-      report_laws.same_report(before, after, a, b, window, limit)
-    }
-
-    if history.list_breaches(names, window.start, window.end, limit) returns before
-        and changed.list_breaches(names, window.start, window.end, limit) returns after {
-      breach_laws.compare_lists(before, after, a, b, window, limit)
-    }
-  }
+  same_answers(history, with_call(history, call), names, window, limit)
 }
 
 // Two windows that are laid end to end add up to the whole, so nothing is lost or counted twice.
@@ -310,86 +289,28 @@ pub proof fn breaches_of_adjacent_windows_add_up(
   }
 }
 
-// The same calls in any order give the same list of breaches, in every field.
-pub proof fn order_of_recording_changes_no_breach(
-  calls: [Call],
-  reordered: [Call],
-  names: [Str],
-  window: Window,
-  limit: Duration,
-) {
-  require is_permutation(calls, reordered)
-  claim if history_after(calls)
-      .list_breaches(names, window.start, window.end, limit) returns report {
-    history_after(reordered).list_breaches(names, window.start, window.end, limit) == report
-  }
-
-  a = history_after(calls)
-  b = history_after(reordered)
-  prove every name: Text {
-    likeness.are_interchangeable(a.source(name), b.source(name), window)
-  } by {
-    reordering.reordered_parts(calls, reordered, call => call.delivered(name))
-    reordering.reordered_parts(calls, reordered, call => call.instant(name))
-    reordering.reordering_is_interchangeable(a.source(name), b.source(name), window)
-  }
-
-  if a.list_breaches(names, window.start, window.end, limit) returns first
-      and b.list_breaches(names, window.start, window.end, limit) returns second {
-    breach_laws.compare_lists(first, second, a.inputs(names), b.inputs(names), window, limit)
-  }
-}
-
-// However recording and forgetting are mixed, a report is the one that keeping everything gives.
-pub proof fn forgetting_changes_no_report(
+// However recording and forgetting are mixed, the answers are those that keeping everything gives.
+// So forgetting hides no breach, and makes no old one look new.
+pub proof fn forgetting_changes_no_answer(
   steps: [Step],
   names: [Str],
   window: Window,
   limit: Duration,
 ) {
-  claim if twins_after(steps).forgetful
-      .measure(names, window.start, window.end, limit) returns report {
-    twins_after(steps).complete.measure(names, window.start, window.end, limit) == report
+  spec a = twins_after(steps).forgetful
+  spec b = twins_after(steps).complete
+
+  claim if a.measure(names, window.start, window.end, limit) returns report {
+    b.measure(names, window.start, window.end, limit) == report
   }
 
-  a = twins_after(steps).forgetful
-  b = twins_after(steps).complete
-  if a.measure(names, window.start, window.end, limit) returns first
-      and b.measure(names, window.start, window.end, limit) returns second {
-    prove every name: Text {
-      likeness.are_interchangeable(a.source(name), b.source(name), window)
-    } by {
-      forgetting.stand_in_is_interchangeable(a.source(name), b.source(name), a.cutoff, window)
-    }
-
-    report_laws.same_report(first, second, a.inputs(names), b.inputs(names), window, limit)
-  }
-}
-
-// The same goes for a list of breaches, so forgetting hides none, and makes no old one look new.
-pub proof fn forgetting_changes_no_breach(
-  steps: [Step],
-  names: [Str],
-  window: Window,
-  limit: Duration,
-) {
-  claim if twins_after(steps).forgetful
-      .list_breaches(names, window.start, window.end, limit) returns report {
-    twins_after(steps).complete.list_breaches(names, window.start, window.end, limit) == report
+  claim if a.list_breaches(names, window.start, window.end, limit) returns report {
+    b.list_breaches(names, window.start, window.end, limit) == report
   }
 
-  a = twins_after(steps).forgetful
-  b = twins_after(steps).complete
-  if a.list_breaches(names, window.start, window.end, limit) returns first
-      and b.list_breaches(names, window.start, window.end, limit) returns second {
-    prove every name: Text {
-      likeness.are_interchangeable(a.source(name), b.source(name), window)
-    } by {
-      forgetting.stand_in_is_interchangeable(a.source(name), b.source(name), a.cutoff, window)
-    }
-
-    breach_laws.compare_lists(first, second, a.inputs(names), b.inputs(names), window, limit)
-  }
+  if a.cutoff is some(cutoff) and window.start < cutoff { return }
+  forgetting.twins_are_interchangeable(twins_after(steps), window)
+  same_answers(a, b, names, window, limit)
 }
 
 // A monitor that restarts gets the answers of one that never stopped. Its steps are all those since
@@ -402,53 +323,33 @@ pub proof fn restarting_changes_no_answer(
   window: Window,
   limit: Duration,
 ) {
+  spec a = twins_after(unbroken).forgetful
+  spec b = twins_after(restarted).forgetful
+
   require is_enough(accepted_calls(restarted), accepted_calls(unbroken), moment)
   require moment <= window.start
   require every step in restarted {
     if step is :forget(cutoff) { cutoff <= window.start }
   }
 
-  claim if twins_after(unbroken).forgetful
-      .measure(names, window.start, window.end, limit) returns report {
-    twins_after(restarted).forgetful.measure(names, window.start, window.end, limit) == report
+  claim if a.measure(names, window.start, window.end, limit) returns report {
+    b.measure(names, window.start, window.end, limit) == report
   }
 
-  claim if twins_after(unbroken).forgetful
-      .list_breaches(names, window.start, window.end, limit) returns report {
-    twins_after(restarted).forgetful.list_breaches(names, window.start, window.end, limit) == report
+  claim if a.list_breaches(names, window.start, window.end, limit) returns report {
+    b.list_breaches(names, window.start, window.end, limit) == report
   }
 
-  if twins_after(unbroken) returns original and twins_after(restarted) returns rebuilt {
-    a = original.forgetful
-    b = rebuilt.forgetful
-    if a.cutoff is some(cutoff) and window.start < cutoff { return }
-    prove every name: Text {
-      likeness.are_interchangeable(a.source(name), b.source(name), window)
-    } by {
-      spec all = original.complete.source(name)
-      spec kept = rebuilt.complete.source(name)
-      forgetting.stand_in_is_interchangeable(a.source(name), all, a.cutoff, window)
-      forgetting.stand_in_is_interchangeable(b.source(name), kept, b.cutoff, window)
-      restarting.enough_covers(accepted_calls(restarted), accepted_calls(unbroken), name, moment)
-      restarting.enough_has_every_arrival(
-        accepted_calls(restarted),
-        accepted_calls(unbroken),
-        name,
-        moment,
-      )
-      restarting.cover_is_interchangeable(kept, all, moment, window)
-    }
-
-    if a.measure(names, window.start, window.end, limit) returns first
-        and b.measure(names, window.start, window.end, limit) returns second {
-      report_laws.same_report(first, second, a.inputs(names), b.inputs(names), window, limit)
-    }
-
-    if a.list_breaches(names, window.start, window.end, limit) returns first
-        and b.list_breaches(names, window.start, window.end, limit) returns second {
-      breach_laws.compare_lists(first, second, a.inputs(names), b.inputs(names), window, limit)
-    }
-  }
+  if a.cutoff is some(cutoff) and window.start < cutoff { return }
+  restarting.histories_are_interchangeable(
+    twins_after(unbroken),
+    twins_after(restarted),
+    accepted_calls(unbroken),
+    accepted_calls(restarted),
+    moment,
+    window,
+  )
+  same_answers(a, b, names, window, limit)
 }
 
 // A claim can't make a call that edits a history, so these make it on a copy.

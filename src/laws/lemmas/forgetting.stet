@@ -3,6 +3,7 @@ import ../../meaning { arrivals_from, is_left_of, loses_nothing }
 import ../../source { Source }
 import ../../update { Update }
 import ../../window { Window }
+import ../twins { Twins }
 import ./likeness { are_interchangeable }
 
 // Without a cutoff, nothing has been forgotten.
@@ -15,7 +16,19 @@ pub spec fn stands_in_for(kept: Source, complete: Source, cutoff: Moment?) -> Bo
   }
 }
 
-pub proof fn stand_in_is_interchangeable(
+pub proof fn twins_are_interchangeable(twins: Twins, window: Window) {
+  spec kept = twins.forgetful
+
+  require twins.agree(), if kept.cutoff is some(cutoff) { cutoff <= window.start }
+
+  claim every name: Text {
+    are_interchangeable(kept.source(name), twins.complete.source(name), window)
+  } by {
+    stand_in_is_interchangeable(kept.source(name), twins.complete.source(name), kept.cutoff, window)
+  }
+}
+
+proof fn stand_in_is_interchangeable(
   kept: Source,
   complete: Source,
   cutoff: Moment?,

@@ -1,15 +1,34 @@
 // No query can tell in what order a source's updates were recorded.
+import ../../../staleness { History }
 import ../../meaning { newest }
 import ../../source { Source }
 import ../../update { Update }
 import ../../window { Window }
+import ../calls { Call, holds_just }
 import ./likeness { are_interchangeable }
 
-pub spec fn is_reordering(a: Source, b: Source) -> Bool {
+pub proof fn histories_are_interchangeable(
+  a: History,
+  b: History,
+  calls: [Call],
+  reordered: [Call],
+  window: Window,
+) {
+  require is_permutation(calls, reordered), holds_just(a, calls), holds_just(b, reordered)
+  claim every name: Text { are_interchangeable(a.source(name), b.source(name), window) } by {
+    reordered_parts(calls, reordered, call => call.delivered(name))
+    reordered_parts(calls, reordered, call => call.instant(name))
+
+    // No definition depends on the order of a source's updates.
+    reordering_is_interchangeable(a.source(name), b.source(name), window)
+  }
+}
+
+spec fn is_reordering(a: Source, b: Source) -> Bool {
   is_permutation(a.delivered, b.delivered) and is_permutation(a.instant, b.instant)
 }
 
-pub proof fn reordering_is_interchangeable(a: Source, b: Source, window: Window) {
+proof fn reordering_is_interchangeable(a: Source, b: Source, window: Window) {
   require is_reordering(a, b)
   claim are_interchangeable(a, b, window)
 
@@ -17,7 +36,7 @@ pub proof fn reordering_is_interchangeable(a: Source, b: Source, window: Window)
   same_newest(a.instant, b.instant)      // This covers undelivered updates.
 }
 
-pub proof fn same_newest(a: [Update], b: [Update]) {
+proof fn same_newest(a: [Update], b: [Update]) {
   require is_permutation(a, b)
   claim every tick: Int { newest(a, tick) == newest(b, tick) }
 }
