@@ -5,7 +5,6 @@ import ./src/laws/calls { Call, history_after, with_call }
 import ./src/laws/stored { is_enough }
 import ./src/laws/twins { Step, accepted_calls, twins_after }
 import ./src/laws/lemmas/histories { same_answers }
-import ./src/laws/lemmas/likeness
 import ./src/laws/lemmas/reordering
 import ./src/laws/lemmas/extra_update
 import ./src/laws/lemmas/forgetting
@@ -60,18 +59,20 @@ pub proof fn order_of_recording_changes_no_answer(
 // wasted once, against its own source, in a window that it arrives in.
 pub proof fn overtaken_update_is_wasted(
   history: History,
-  source: Str,
+  source: Text,
   late: Update,
   names: [Str],
   window: Window,
   limit: Duration,
 ) {
+  spec call = Call { source, created: late.created, arrived: late.arrived }
+
   require any other in history.source(source).delivered {
     other.arrived <= late.arrived and other.created >= late.created
   }
 
   claim if history.measure(names, window.start, window.end, limit) returns before {
-    after = with_update(history, source, late).measure(names, window.start, window.end, limit)
+    after = with_call(history, call).measure(names, window.start, window.end, limit)
     are_equally_fresh(before, after)
       and shifts_only_to_delivery(before, after)
       and every i, input in before.sources {
@@ -80,63 +81,12 @@ pub proof fn overtaken_update_is_wasted(
       }
   }
 
-  changed = with_update(history, source, late)
-  if history.measure(names, window.start, window.end, limit) returns before
-      and changed.measure(names, window.start, window.end, limit) returns after {
-    a = history.inputs(names)
-    b = changed.inputs(names)
-    extra_update.overtaken_update_changes_nothing(history.source(source).delivered, late)
-    prove likeness.agree_as_delivered(a, b, window)
-    report_laws.same_freshness(before, after, a, b, window, limit)
-    report_laws.production_never_rises(a, b, window)
-    prove every i, input in before.sources {
-      is_counted = input.name == source and window.start <= late.arrived < window.end
-      wastes_more(input, after.sources[i], if is_counted { 1 } else { 0 })
-    } by {
-      report_laws.extra_updates_are_wasted(
-        input,
-        after.sources[i],
-        a[i],
-        b[i],
-        if input.name == source { [late] } else { [] },
-        window,
-      )
-    }
-  }
+  extra_update.overtaken_update_changes_no_age(history.source(source).delivered, late)
+  extra_update.call_improves_nothing(history, with_call(history, call), call, names, window, limit)
 }
 
-// An update that never arrives improves nothing, and is neither received nor wasted.
-pub proof fn undelivered_update_improves_nothing(
-  history: History,
-  source: Str,
-  created: Moment,
-  names: [Str],
-  window: Window,
-  limit: Duration,
-) {
-  claim if history.measure(names, window.start, window.end, limit) returns before {
-    after =
-      with_undelivered(history, source, created).measure(names, window.start, window.end, limit)
-    are_equally_fresh(before, after)
-      and shifts_only_to_delivery(before, after)
-      and every i, input in before.sources { wastes_more(input, after.sources[i], 0) }
-  }
-
-  changed = with_undelivered(history, source, created)
-  if history.measure(names, window.start, window.end, limit) returns before
-      and changed.measure(names, window.start, window.end, limit) returns after {
-    a = history.inputs(names)
-    b = changed.inputs(names)
-    prove likeness.agree_as_delivered(a, b, window)
-    report_laws.same_freshness(before, after, a, b, window, limit)
-    report_laws.production_never_rises(a, b, window)
-    prove every i, input in before.sources { wastes_more(input, after.sources[i], 0) } by {
-      report_laws.extra_updates_are_wasted(input, after.sources[i], a[i], b[i], [], window)
-    }
-  }
-}
-
-// An update that hasn't arrived when a window ends changes only the split, in either call.
+// An update that's undelivered, or arrives once a window has ended, changes only the split. It's
+// neither received nor wasted, and can move age from production to delivery, but never back.
 pub proof fn late_update_changes_only_the_split(
   history: History,
   call: Call,
@@ -148,6 +98,7 @@ pub proof fn late_update_changes_only_the_split(
   claim if history.measure(names, window.start, window.end, limit) returns before {
     after = with_call(history, call).measure(names, window.start, window.end, limit)
     are_equally_fresh(before, after)
+      and shifts_only_to_delivery(before, after)
       and every i, input in before.sources { wastes_more(input, after.sources[i], 0) }
   }
 
@@ -156,24 +107,7 @@ pub proof fn late_update_changes_only_the_split(
     breach_laws.differ_only_in_split(before, after)
   }
 
-  if with_call(history, call) returns changed {
-    a = history.inputs(names)
-    b = changed.inputs(names)
-    prove likeness.agree_as_delivered(a, b, window)
-    if history.measure(names, window.start, window.end, limit) returns before
-        and changed.measure(names, window.start, window.end, limit) returns after {
-      report_laws.same_freshness(before, after, a, b, window, limit)
-      prove every i, input in before.sources { wastes_more(input, after.sources[i], 0) } by {
-        spec extra = call.delivered(a[i].name)
-        report_laws.extra_updates_are_wasted(input, after.sources[i], a[i], b[i], extra, window)
-      }
-    }
-
-    if history.list_breaches(names, window.start, window.end, limit) returns before
-        and changed.list_breaches(names, window.start, window.end, limit) returns after {
-      breach_laws.compare_lists(before, after, a, b, window, limit)
-    }
-  }
+  extra_update.call_improves_nothing(history, with_call(history, call), call, names, window, limit)
 }
 
 // An update that's created once a window has ended changes nothing, in either call. Nor does one
@@ -350,15 +284,4 @@ pub proof fn restarting_changes_no_answer(
     window,
   )
   same_answers(a, b, names, window, limit)
-}
-
-// A claim can't make a call that edits a history, so these make it on a copy.
-fn with_update(take history: History, source: Str, update: Update) -> History {
-  history.record(source, update.created, update.arrived)
-  history
-}
-
-fn with_undelivered(take history: History, source: Str, created: Moment) -> History {
-  history.record_undelivered(source, created)
-  history
 }
