@@ -1,21 +1,26 @@
-// Laws about several calls, each stated on the real methods of a History. This file is only here
-// for its proofs, and the package's users can't import it.
+// The laws about several calls, each stated on the real methods of a History. This file is only
+// here for its proofs, and the package's users can't import it.
+//
+// A law is its `require` and `claim` lines. What follows them is its proof. The terms that they use
+// are defined in src/laws, where `twins_after` also claims what any mix of calls does to the cutoff
+// and to the amount that's held.
 import ./src/laws/breach_laws
 import ./src/laws/calls { Call, history_after, with_call }
-import ./src/laws/stored { is_enough }
-import ./src/laws/twins { Step, accepted_calls, twins_after }
-import ./src/laws/lemmas/histories { same_answers }
-import ./src/laws/lemmas/reordering
 import ./src/laws/lemmas/extra_update
 import ./src/laws/lemmas/forgetting
+import ./src/laws/lemmas/histories { same_answers }
+import ./src/laws/lemmas/reordering
 import ./src/laws/lemmas/restarting
 import ./src/laws/report_laws { are_equally_fresh, shifts_only_to_delivery, wastes_more }
+import ./src/laws/stored { is_enough }
+import ./src/laws/twins { Step, accepted_calls, twins_after }
 import ./src/update { Update }
 import ./src/window { Window }
 import ./staleness { History }
 
-// No report contradicts itself, as by a peak over the limit with no time over it.
-pub proof fn every_report_is_consistent(
+// No answer contradicts itself, as by a peak over the limit with no time over it, or by a breach in
+// unknown time.
+pub proof fn every_answer_is_consistent(
   history: History,
   names: [Str],
   window: Window,
@@ -25,8 +30,70 @@ pub proof fn every_report_is_consistent(
     report_laws.is_consistent(report, window, limit)
   }
 
+  claim if history.list_breaches(names, window.start, window.end, limit) returns report {
+    breach_laws.is_consistent(report, window, limit)
+  }
+
   if history.measure(names, window.start, window.end, limit) returns report {
     report_laws.right_report_is_consistent(report, history.inputs(names), window, limit)
+  }
+
+  if history.list_breaches(names, window.start, window.end, limit) returns report {
+    breach_laws.right_list_is_consistent(report, history.inputs(names), window, limit)
+  }
+}
+
+// The breaches' lengths add up to the time over the limit that measuring gives.
+pub proof fn breaches_agree_with_measuring(
+  history: History,
+  names: [Str],
+  window: Window,
+  limit: Duration,
+) {
+  claim if history.list_breaches(names, window.start, window.end, limit) returns listed {
+    breach_laws.agrees_with(listed, history.measure(names, window.start, window.end, limit))
+  }
+
+  if history.list_breaches(names, window.start, window.end, limit) returns listed
+      and history.measure(names, window.start, window.end, limit) returns measured {
+    breach_laws.right_reports_agree(listed, measured, history.inputs(names), window, limit)
+  }
+}
+
+// Two windows that are laid end to end add up to the whole. Nothing is lost or counted twice, not
+// even a new breach.
+pub proof fn adjacent_windows_add_up(
+  history: History,
+  names: [Str],
+  early: Window,
+  late: Window,
+  limit: Duration,
+) {
+  require early.end == late.start
+  claim if history.measure(names, early.start, late.end, limit) returns whole {
+    first = history.measure(names, early.start, early.end, limit)
+    second = history.measure(names, late.start, late.end, limit)
+    report_laws.is_sum(whole, first, second)
+  }
+
+  claim if history.list_breaches(names, early.start, late.end, limit) returns whole {
+    first = history.list_breaches(names, early.start, early.end, limit)
+    second = history.list_breaches(names, late.start, late.end, limit)
+    breach_laws.is_sum(whole, first, second)
+  }
+
+  inputs = history.inputs(names)
+  window = Window { start: early.start, end: late.end }
+  if history.measure(names, early.start, late.end, limit) returns whole
+      and history.measure(names, early.start, early.end, limit) returns first
+      and history.measure(names, late.start, late.end, limit) returns second {
+    report_laws.reports_join(whole, first, second, inputs, window, early, late, limit)
+  }
+
+  if history.list_breaches(names, early.start, late.end, limit) returns whole
+      and history.list_breaches(names, early.start, early.end, limit) returns first
+      and history.list_breaches(names, late.start, late.end, limit) returns second {
+    breach_laws.lists_join(whole, first, second, inputs, window, early, late, limit)
   }
 }
 
@@ -133,94 +200,6 @@ pub proof fn later_update_changes_nothing(
   }
 
   same_answers(history, with_call(history, call), names, window, limit)
-}
-
-// Two windows that are laid end to end add up to the whole, so nothing is lost or counted twice.
-pub proof fn adjacent_windows_add_up(
-  history: History,
-  names: [Str],
-  early: Window,
-  late: Window,
-  limit: Duration,
-) {
-  require early.end == late.start
-  claim if history.measure(names, early.start, late.end, limit) returns whole {
-    first = history.measure(names, early.start, early.end, limit)
-    second = history.measure(names, late.start, late.end, limit)
-    report_laws.is_sum(whole, first, second)
-  }
-
-  if history.measure(names, early.start, late.end, limit) returns whole
-      and history.measure(names, early.start, early.end, limit) returns first
-      and history.measure(names, late.start, late.end, limit) returns second {
-    window = Window { start: early.start, end: late.end }
-    report_laws.reports_join(
-      whole,
-      first,
-      second,
-      history.inputs(names),
-      window,
-      early,
-      late,
-      limit,
-    )
-  }
-}
-
-// The breaches' lengths add up to the time over the limit that measuring gives.
-pub proof fn breaches_agree_with_measuring(
-  history: History,
-  names: [Str],
-  window: Window,
-  limit: Duration,
-) {
-  claim if history.list_breaches(names, window.start, window.end, limit) returns listed {
-    breach_laws.agrees_with(listed, history.measure(names, window.start, window.end, limit))
-  }
-
-  if history.list_breaches(names, window.start, window.end, limit) returns listed
-      and history.measure(names, window.start, window.end, limit) returns measured {
-    breach_laws.right_reports_agree(listed, measured, history.inputs(names), window, limit)
-  }
-}
-
-// No list of breaches contradicts itself, as by a breach in unknown time or under the limit.
-pub proof fn every_list_of_breaches_is_consistent(
-  history: History,
-  names: [Str],
-  window: Window,
-  limit: Duration,
-) {
-  claim if history.list_breaches(names, window.start, window.end, limit) returns report {
-    breach_laws.is_consistent(report, window, limit)
-  }
-
-  if history.list_breaches(names, window.start, window.end, limit) returns report {
-    breach_laws.right_list_is_consistent(report, history.inputs(names), window, limit)
-  }
-}
-
-// Cutting a window loses no time over the limit, and counts no breach as new twice.
-pub proof fn breaches_of_adjacent_windows_add_up(
-  history: History,
-  names: [Str],
-  early: Window,
-  late: Window,
-  limit: Duration,
-) {
-  require early.end == late.start
-  claim if history.list_breaches(names, early.start, late.end, limit) returns whole {
-    first = history.list_breaches(names, early.start, early.end, limit)
-    second = history.list_breaches(names, late.start, late.end, limit)
-    breach_laws.is_sum(whole, first, second)
-  }
-
-  if history.list_breaches(names, early.start, late.end, limit) returns whole
-      and history.list_breaches(names, early.start, early.end, limit) returns first
-      and history.list_breaches(names, late.start, late.end, limit) returns second {
-    window = Window { start: early.start, end: late.end }
-    breach_laws.lists_join(whole, first, second, history.inputs(names), window, early, late, limit)
-  }
 }
 
 // However recording and forgetting are mixed, the answers are those that keeping everything gives.
