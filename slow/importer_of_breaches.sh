@@ -1,33 +1,12 @@
 #!/bin/sh
 # Does what test/importer.sh does, for programs that list breaches. Run it from the package's
 # folder. It takes over a minute with nothing cached, so the gate leaves it out.
-set -eu
+. test/importer_setup.sh
 
-package=$PWD
-scratch=$(mktemp -d)
-trap 'rm -rf "$scratch"' EXIT
-
-# Prints one of the README's blocks of code, given its language and its number among those.
-readme_block() {
-  awk -v fence="\`\`\`$1" -v wanted="$2" '
-    $0 == "```" { inside = 0 }
-    inside { print }
-    $0 == fence { inside = ++seen == wanted }
-  ' "$package/README.md"
-}
-
-stet new "$scratch/user" tool empty
-cd "$scratch/user"
-stet add "$package" local/staleness
-
-# The README's second example can be released, and prints what the README says.
-readme_block stet 2 > src/main.stet
-stet release
-out/main > "$scratch/printed"
-readme_block text 2 | diff - "$scratch/printed"
+check_readme_example "Breaches"
 
 # A program only proves again what it relies on, so this one relies on the list.
-cat > src/main.stet <<'END'
+check_program 3s <<'END'
 must only panic explicitly
 must terminate
 
@@ -60,5 +39,3 @@ fn main() {
   Console.print("{breaches_in(History.new(), ["feed"], start, start + 3s, 1s).unknown}")
 }
 END
-stet release
-test "$(out/main)" = 3s

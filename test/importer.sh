@@ -1,34 +1,12 @@
 #!/bin/sh
-# Adds the package to a new project, as a user would, and releases a program there. That proves our
-# claims again, and a proof that passes in this folder can fail in theirs.
-set -eu
+# Releases programs that record and measure, from a project that imports the package.
+. test/importer_setup.sh
 
-package=$PWD
-scratch=$(mktemp -d)
-trap 'rm -rf "$scratch"' EXIT
-
-# Prints one of the README's blocks of code, given its language and its number among those.
-readme_block() {
-  awk -v fence="\`\`\`$1" -v wanted="$2" '
-    $0 == "```" { inside = 0 }
-    inside { print }
-    $0 == fence { inside = ++seen == wanted }
-  ' "$package/README.md"
-}
-
-stet new "$scratch/user" tool empty
-cd "$scratch/user"
-stet add "$package" local/staleness
-
-# The README's first example can be released, and prints what the README says.
-readme_block stet 1 > src/main.stet
-stet release
-out/main > "$scratch/printed"
-readme_block text 1 | diff - "$scratch/printed"
+check_readme_example "Getting started"
 
 # A program only proves again what it relies on, so this one relies on recording and
 # measuring. slow/importer_of_breaches.sh does the same for the other call.
-cat > src/main.stet <<'END'
+check_program 4 <<'END'
 must only panic explicitly
 must terminate
 
@@ -71,5 +49,3 @@ fn main() {
   Console.print("{report.total.square_seconds()}")
 }
 END
-stet release
-test "$(out/main)" = 4
