@@ -43,44 +43,28 @@ production 18.428571s, delivery 5s
 most to blame: stock
 ```
 
+[demo/main.stet](demo/main.stet) is a larger example, which `stet run demo/main.stet` runs. If you
+measure as updates come in, read [A live monitor](#a-live-monitor) first.
+
 Your `stet release` proves some of the package's claims again, which can take about a minute the
 first time. Stet refuses `must not panic` in a program that calls `measure` or `list_breaches`, so
 write `must only panic explicitly` there. The function that makes the call can still say
 `claim never panics except ["deep recursion"]`.
-
-[demo/main.stet](demo/main.stet) measures an hour of a dashboard, with an outage and with updates
-that overtake each other. Build and run it with `stet run demo/main.stet`.
 
 ## The calls
 
 | Call | What it does |
 |-|-|
 | `History.new()` | Starts an empty history. |
-| `record(source, created, arrived)` | Adds an update, in any order. It fails with `ArrivedBeforeCreated` if `arrived` is before `created`, so correct any known clock skew first. [The live loop](#forgetting) shows what to do about the rest. |
+| `record(source, created, arrived)` | Adds an update, in any order. It fails with `ArrivedBeforeCreated` if `arrived` is before `created`, so correct any known clock skew first. |
 | `record_undelivered(source, created)` | Adds an update that was lost or is still on its way. If you leave these out, their gaps look like slow production. If it arrives later, `record` it too. |
-| `measure(inputs, start, end, limit)` | Reports on a view of the named sources, from `start` up to but not including `end`. It fails with `InvalidQuery` if there are no inputs, `end` is before `start`, the limit is negative, or `start` is before the history's cutoff. |
+| `measure(inputs, start, end, limit)` | Reports on a view of the named sources, from `start` up to but not including `end`. It fails with `InvalidQuery` for the first of these faults: no inputs, `end` before `start`, a negative limit, or `start` before the history's cutoff. |
 | `list_breaches(inputs, start, end, limit)` | Lists [each time that the view was over the limit](#breaches), and its cause. It takes the same query as `measure`, and fails in the same way. |
 | `forget_before(cutoff)` | [Forgets the updates from before a moment](#forgetting), so that a monitor can stay up. It never fails. |
 
 A view is only as fresh as its oldest input. To measure one source, name only that one, and for a
-view made of other views, name all of their sources. A name that was never recorded is a source that
-hasn't sent anything yet.
-
-**If you measure as updates come in, end the window at least your longest lag plus your longest
-delay ago.** The delay is from an update's creation to its arrival, and the lag is from its arrival
-until you record it, as when you read a log that's behind. In both calls:
-
-- **Ages and breaches are final once you've recorded every update that arrived before `end`,** which
-  takes one lag. So is everything else but the split between production and delivery. Until then, a
-  missing arrival can make a false breach. With an update every second, a limit of 30s and a log
-  that's a minute behind, the last minute shows a breach of about 30s that never happened.
-- **The split is final once you've also recorded every update that was created before `end`,** which
-  takes one delay more. An update that's still on its way looks like one that was never sent, so a
-  slow link shows up as slow production. With an update every second that takes 30s to arrive, the
-  last 10s show 25s of production, where the true share is 0.5s. A sender can use
-  `record_undelivered` instead of waiting out the delay, and has to for an update that's lost.
-
-So with a log that's a minute behind and a delay of 1s, end the window 61s ago.
+view made of other views, name all of their sources. An input that's named twice counts once, and a
+name that was never recorded is a source that hasn't sent anything yet.
 
 ## The report
 
@@ -93,23 +77,18 @@ So with a log that's a minute behind and a delay of 1s, end the window 61s ago.
 | `production` | The share of `total` that would remain if every update arrived the instant it was created. Only sending more often reduces it. |
 | `delivery` | The rest of `total`, which is there because newer information existed and hadn't arrived. |
 | `most_to_blame` | The input that was the oldest for the longest time, or of several, the first that you named. It's none if no time is known. |
-| `sources` | For each input: its `name`, its own `unknown` time, the time that it's `blamed` for, and how many updates were `received` in the window and `wasted`. |
+| `sources` | For each input, in the order first named: its `name`, its own `unknown` time, the time that it's `blamed` for, and how many updates were `received` in the window and `wasted`. |
 
 An update is wasted if it doesn't make its source fresher: it's no newer than one already received,
 or it arrives together with a newer one. Its creation still counts as production, so recording it
 can move age from `production` to `delivery`. Inputs that are equally old are each blamed in full,
 so blame can add up to more than the known time.
 
-A history keeps every update until it's told to forget, at 32 bytes each, plus about 200 bytes for
-each source. `measure` scans all of its inputs' updates, and sorts those in the window, using about
-100 bytes for each. A window of a million updates from a thousand sources takes about a quarter of a
-second. A short window still pays for the whole scan, so unless you forget as you go, a chart's cost
-grows with the square of its length: with an update every second, measuring each minute takes 0.2s
-for a day, and 8s for a week.
-
 ## Breaches
 
-`list_breaches` says when a view was too old, how often, and why.
+A breach is an unbroken stretch of known time in which the view is over the limit. It starts when
+the age reaches the limit, or if it's over already, when the window starts or the view becomes
+known. It ends with the window, or when an update brings the age below the limit and not just to it.
 
 ```stet
 import local/staleness { History }
@@ -159,14 +138,9 @@ was the oldest, even under the limit, so it goes to stock, which is usually a li
 culprit is the input whose own age was over the limit for longest, whether or not it was the oldest.
 Look at blame to lower the average age, and at the culprit to stop the breaches.
 
-A breach is an unbroken stretch of known time in which the view is over the limit. It starts when
-the age reaches the limit, or if it's over already, when the window starts or the view becomes
-known. It ends when an update brings the age below the limit, or with the window. An update that
-leaves the age exactly at the limit doesn't end it.
-
-Each time over the limit is a `TimeOver`. Its `total` is the sum of `production`, which would be
-over the limit even if every update arrived the instant it was created, and `delivery`, which is the
-rest.
+Each time over the limit is a `TimeOver`, whose `total` is the sum of `production`, which would be
+over the limit even with instant delivery, and `delivery`. Inputs can be over the limit together, so
+their times can add up to more than the view's.
 
 | Field of a `Breach` | Meaning |
 |-|-|
@@ -185,18 +159,12 @@ rest.
 | `inputs` | A `Charge` for every input, even one with no time over the limit, in the order first named. |
 | `culprit` | The input with the most time in all the breaches, with ties as above. It's none if there's no breach. |
 
-Inputs can be over the limit together, so their times can add up to more than the view's.
+## A live monitor
 
-`list_breaches` scans and sorts what `measure` does, and then does a few binary searches for each
-breach and for each input that's listed in one. For a million updates from a thousand sources, it
-takes no longer than `measure` if there are few breaches. If every update ends a breach, it takes
-about three times as long, and 360 MB.
+### The live loop
 
-## Forgetting
-
-A monitor that stays up should call `forget_before` regularly. This live loop keeps ten minutes, and
-reports every minute. It makes up its clock and its updates, so that it runs at once. It's also in
-[demo/monitor.stet](demo/monitor.stet).
+This loop reports every minute, and keeps ten minutes. It makes up its clock and its updates, so
+that it runs at once. It's also in [demo/monitor.stet](demo/monitor.stet).
 
 ```stet
 import local/staleness { History }
@@ -297,38 +265,53 @@ the window starts before the history's cutoff
 No breach is counted while a view is unknown, so one silent or misspelled input hides the others'
 breaches. That's why the loop reports unknown time, and names each input that it's waiting for.
 
+### When to end a window
+
+**End it at least your longest lag plus your longest delay ago.** The delay is from an update's
+creation to its arrival, and the lag is from its arrival until you record it. With a log that's a
+minute behind and a delay of 1s, end the window 61s ago. In both calls:
+
+- **All but the split between production and delivery is final after one lag,** once you've recorded
+  every update that arrived before `end`. Until then, a missing arrival can make a false breach.
+  With that log, an update every second and a limit of 30s, the last minute shows one of about 30s.
+- **The split is final after one delay more,** once you've also recorded every update that was
+  created before `end`. Until then, a slow link looks like slow production. With an update every
+  second that takes 30s to arrive, the last 10s show 25s of production, and not the true 0.5s. A
+  sender can use `record_undelivered` instead of waiting, and has to for an update that's lost.
+
+### Fast clocks
+
 `record` refuses an update that's stamped after its arrival. Its true creation time can't be known,
-so the loop records it as created when it arrived, and counts it. That has limits:
+and dropping it could make a false breach, so the loop records it as created when it arrived, and
+counts it. That has limits:
 
 - A fast clock makes ages look too low, and so can hide a breach. A corrected update seems to have
   taken no time, and a clock that's ahead by no more than the delay isn't noticed at all.
 - `record_undelivered` has no arrival to check. An undelivered update that's dated ahead is kept
   until the cutoff passes it, so a clock that's far ahead makes the history grow.
 
-**A window that starts at the cutoff or later gets the answer that it would have had anyway.** One
-that starts before it is refused with `:starts_before_cutoff`, even if it's empty, whichever inputs
-you name.
+### Forgetting
+
+**After `forget_before`, a window that starts at the cutoff or later gets the answer that it would
+have had anyway.** An earlier one is refused with `:starts_before_cutoff`, even if it's empty,
+whichever inputs you name.
 
 - An update is old if it arrived before the cutoff, or is undelivered and was created before it. Of
   its old updates, a source keeps just the newest that arrived and the newest creation. So one that
   has gone quiet is still stale, and doesn't become unknown.
-- For the same reason, no source is forgotten. A monitor that keeps using new names keeps growing.
-- A history has one cutoff, the latest that it has been given, which you can read as
-  `history.cutoff`. It never moves back, so take it from your own clock and not from a sender's.
+- No source is ever forgotten, so a monitor that keeps using new names gets larger and slower.
+- `history.cutoff` is the latest cutoff that you've given. It never moves back, so take it from your
+  own clock and not from a sender's. After one that's a year ahead, recording still works, but every
+  window is refused for that year, and the only way out is a new history.
 - You can still record an old update. It counts as usual, and takes up memory until the next call.
 
-Afterwards, memory and the cost of a query depend on the number of sources and on the updates that
-aren't old. The call itself scans all that's held, so make it every so often, and not for each
-update. With ten sources that each send once a second, measuring each minute of a week and keeping
-ten minutes takes about half a second and 4 MB.
+### Restarting
 
-## Restarting
-
-**A history lives only in memory.** A monitor that starts again with an empty one takes a quiet
-source for unknown, and its breach vanishes. So store updates yourself, as you recorded them, with
-any correction. Choose a moment to go on from, no later than the start of the first window that
-you'll ask about, such as the `end` of the last one that you reported. For each source, you only
-need:
+**A history lives only in memory,** and you can't save it or read its updates back. A monitor that
+starts again with an empty one takes a quiet source for unknown, and its breach vanishes. So store
+updates yourself, as you recorded them, with any correction. Choose a moment to go on from, no later
+than the start of the first window that you'll ask about, such as the `end` of the last one that you
+reported. For each source, you only need:
 
 - Every update that arrived at or after that moment, even if it was created before, and every
   undelivered one that was created at or after it.
@@ -349,106 +332,77 @@ Each window that starts at the chosen moment or later then gets the answers that
 in every field. To go on with the live loop, pass it that history, and set `began` to the chosen
 moment plus `lag` and `longest_delay`, so that its first window starts there.
 
+## Time and memory
+
+- **A history** keeps every update until it's told to forget. Each takes 32 bytes, or up to twice
+  that with the spare room in its source's lists, and each source takes about 200 more. With a
+  thousand sources, a million updates take 33 MB, and 1.1 million take 64 MB.
+- **`measure`** scans all that its inputs hold, and sorts the updates in the window, using about 100
+  bytes for each. A million from a thousand sources take about a quarter of a second. A short window
+  still pays for the whole scan, so unless you forget as you go, a chart's cost grows with the
+  square of its length. With an update every second, measuring each minute takes 0.2s for a day, and
+  8s for a week.
+- **`list_breaches`** also does a few binary searches for each breach, and for each input that's
+  listed in one. With few breaches, it takes no longer than `measure`. If each of those million
+  updates ends a breach, it takes about three times as long, and 360 MB.
+- **`forget_before`** scans all that's held, so call it every so often, and not for each update.
+  Afterwards, costs depend only on the number of sources and on the updates that aren't old. With
+  ten sources that each send once a second, measuring each minute of a week and keeping ten minutes
+  takes about half a second and 4 MB. But each call visits every name that was ever used, so with a
+  new name every 6s, a week of forgetting each minute takes about 30s and 23 MB.
+
 ## What's proved, and what's tested
 
-[src/meaning.stet](src/meaning.stet) defines what `measure` should report, one microsecond at a
-time. For every history, view and window, it's proved that:
+[src/meaning.stet](src/meaning.stet) and [src/breach_meaning.stet](src/breach_meaning.stet) define
+the answers one microsecond at a time, and [proved.stet](proved.stet) has the laws that follow. For
+every history, view and window, it's proved that:
 
-- The accumulated age, the peak and the time over the limit are exactly those of the oldest input's
-  newest arrived update, and the average is right to the nearest microsecond.
-- Production is the age that instant delivery would leave. Production and delivery are never
-  negative, and add up exactly, both as totals and as averages.
-- A source is unknown exactly until its first update arrives, and a view until every input's has.
-- The wasted count is the updates received less the number of times that the source got fresher.
-- Each input is blamed for exactly the time in which it was the oldest. `most_to_blame` is the one
-  that's blamed for longest, or on a tie, the first of them that you named.
-- `sources` lists just the inputs that you named, once each, in the order that you first named them.
-- Recording adds just that update, to just that source.
-- A call is refused exactly when [the table of calls](#the-calls) says so, and then changes nothing.
-  `InvalidQuery` names the first fault in the table's order, and `ArrivedBeforeCreated` holds the
-  update that was refused.
-- Every call ends, and none panics. No arithmetic overflows.
+- **Every field of an answer is what those definitions say,** which the tables above put in words.
+  The average age is right to the nearest microsecond. Every microsecond over the limit is in
+  exactly one breach, and no other is in any. No breach is empty, and no two touch.
+- **Production and delivery add up exactly,** as totals, as averages and as times over the limit,
+  and neither is ever negative.
+- **No answer contradicts itself,** as by an average above the peak, or a breach in unknown time.
+  The two calls give the same unknown time, and the breaches add up to `measure`'s `over_limit`.
+- **A call is refused exactly when [its table](#the-calls) says so,** for that reason, and then
+  changes nothing. Otherwise recording adds just that update, to just that source. Every call ends,
+  none panics, and no arithmetic overflows.
+- **The order of recording changes no answer.**
+- **An overtaken update improves nothing that `measure` reports.** If its source had delivered one
+  at least as new by the time that it arrived, it adds one to `received` and `wasted` in the window
+  that it arrives in. Beyond that, it can only move age from production to delivery.
+- **An update that's undelivered, or arrives at or after `end`, changes only the split.** In
+  `measure`, it never moves age back to production. It changes nothing at all if it's created at or
+  after `end`, or if its creation was recorded already.
+- **The two parts of a window add up to the whole,** wherever it's cut, in every time, total and
+  count, for the view and for each input. For breaches, that count is `new_breaches`. The whole's
+  peak is the higher of theirs. Averages, `most_to_blame` and `culprit` don't add up, so work them
+  out from the added totals and times.
+- **Forgetting changes no answer from the cutoff on,** however it's mixed with recording, and the
+  cutoff is the latest that was given. Just afterwards, a source holds its updates that aren't old,
+  and at most one more arrival and two more creations. That doesn't limit the number of sources.
+- **Restarting as above changes no answer** for a window from the chosen moment on that neither
+  history's cutoff refuses. Picking out and storing the updates is up to your code.
 
-[proved.stet](proved.stet) also proves these laws of `measure`:
+The proofs show that the code follows the definitions, and not that those are the ones you want.
+They take your timestamps as true, and only know of the updates that you've recorded. They assume
+the claims of Stet's standard library, and don't rule out running out of memory, or a call made when
+the stack is already nearly full. None of these rules is left to a check at run time.
 
-- No report contradicts itself. Known and unknown time add up to the window, and there's an age and
-  an input to blame exactly when some time is known. The average is never above the peak, and there's
-  time over the limit exactly when the peak is over it. Neither that time nor an input's blame
-  exceeds the known time, a view is unknown for at least as long as any input, and `wasted` is
-  between zero and `received`.
-- The same `record` and `record_undelivered` calls, in any order, give the same report in every
-  field.
-- An update improves nothing if it's undelivered, or if its source had delivered one at least as new
-  by the time that it arrived. Recording it doesn't change the total, average or peak age, the time
-  over the limit, the unknown time or the blame. It can move age from production to delivery, but
-  never back.
-- If such an update arrives in the window, it adds one to its source's `received` and `wasted`. It
-  changes no other count.
-- Cut a window anywhere, and its two parts add up to the whole in every time, total and count, for
-  the view and for each source. The whole's peak is the higher of theirs.
+These are only tested: `square_seconds()`, the failures' messages, that an input's time in a
+`BreachReport` is the sum of its times in the breaches, and all that the live loop prints. The tests
+also compare whole answers with an independent slow model, and run a million updates, a million
+breaches and a week of forgetting. That would show a quadratic step, but the figures for time and
+memory were only measured.
 
-[src/breach_meaning.stet](src/breach_meaning.stet) defines a list of breaches in the same way. For
-every call of `list_breaches`, it's proved that:
+## Where things are
 
-- It's refused exactly when `measure` is, for the same reason. It ends, and doesn't panic.
-- Every microsecond over the limit is in exactly one breach, and no other is in any. The breaches
-  are in order, none is empty, and no two touch.
-- Every field of each breach and of the report is what [their tables](#breaches) say. In the report,
-  an input is charged with all its time over the limit while the view is known. That this equals the
-  sum of its charges in the breaches is only tested.
-- Production and delivery add up exactly to each time over the limit, and neither is negative.
-- The breaches' lengths add up exactly to the time over the limit that `measure` gives, and the two
-  calls give the same unknown time.
-- No breach starts in the unknown time, and each has a peak above the limit and lists its culprit. No
-  input has more time over the limit than its view does, in total or as production.
-- Cut a window anywhere, and its two parts add up to the whole in the unknown time, the number of
-  new breaches, and the view's and each input's time over the limit, with both of its parts.
-- The same `record` and `record_undelivered` calls, in any order, give the same answer in every
-  field.
-
-For both calls, it's proved that recording one more update:
-
-- Changes only the split between production and delivery, if it's undelivered or arrives at or after
-  `end`.
-- Changes nothing if it's created at or after `end`, or if it arrives at or after `end` and its
-  creation was recorded already.
-
-For any mix of `record`, `record_undelivered` and `forget_before` calls, it's proved that:
-
-- The cutoff is the latest that was given, and no call moves it back. No window that starts before
-  it is answered.
-- Any other window gets the same report and the same list of breaches, in every field, as it does
-  from a history that was given the same updates and never forgot.
-- Just after forgetting, a source holds the arrivals and creations of its updates that aren't old,
-  and at most one more arrival and two more creations. That limits what each source holds, but not
-  the number of sources. Memory in bytes and the time that a call takes were only measured.
-- A new history that's given the updates which [Restarting](#restarting) lists, in any order, gets
-  the same report and the same list of breaches as the original, in every field. That holds for each
-  window from the chosen moment on that neither history's cutoff refuses. Picking out and storing
-  those updates is up to your code.
-
-Where the proofs stop:
-
-- They don't rule out running out of memory, or a call made when the stack is already nearly full.
-  They assume the claims of Stet's standard library.
-- They take your timestamps as true. Clock skew is only noticed if it puts an arrival before its
-  creation.
-- They only know of the updates that you've recorded. If one that's lost or on its way is left out,
-  its gap counts as production, though the fault is in delivery. If one that has arrived is left
-  out, ages can be too high, and a breach can be false.
-- They show that the code follows the definitions, and not that those are the ones you want.
-  [NOTES.md](NOTES.md) has the readings of the spec that were chosen.
-- Averages, `most_to_blame` and `culprit` don't add up across windows. Work them out from the added
-  totals and times. The law is proved for one cut, and more follow by cutting again.
-
-Only tested: `square_seconds()`, the message of `ArrivedBeforeCreated`, the four of `InvalidQuery`,
-and all that the live loop prints, which is checked for drawn updates, clocks and lags. The tests
-also compare whole reports and lists of breaches with an independent slow model, run a million
-updates from up to a million sources, list a million breaches, and run a week of a monitor that
-forgets. That would show a quadratic step, but no test holds the package to the time and memory
-figures above. None of the rules is left to a check at run time.
-[test/importer.sh](test/importer.sh) releases the first example above from a separate project, and
-then a program whose own claims rely on the package's.
-[slow/importer_of_breaches.sh](slow/importer_of_breaches.sh) does the same for the second example
-and `list_breaches`, and [slow/importer_that_forgets.sh](slow/importer_that_forgets.sh) for the
-third and `forget_before`. Run those two by hand, since `stet test --scripts` doesn't.
+| Place | What's there |
+|-|-|
+| [staleness.stet](staleness.stet) | The calls, which are all that a user imports. |
+| [src/](src) | The code and the two files of definitions. The code's lemmas are in src/lemmas/, by module. |
+| [proved.stet](proved.stet), [src/laws/](src/laws) | The laws, and the terms that they use. Their lemmas are in src/laws/lemmas/, by subject. |
+| [tests/](tests) | What `stet test` runs, by subject, with the slow model and helpers in tests/support/. Tests of a module's private parts are beside it, as the live loop's are in [demo/](demo). |
+| [test/](test) | What `stet test --scripts` adds: built programs with large inputs, and a release of the first example from another project. |
+| [slow/](slow) | The same release for the other two examples. Run these by hand, from this folder. |
+| [NOTES.md](NOTES.md) | The rules that must always hold, and the readings of [the spec](SPEC.md) that were chosen. |

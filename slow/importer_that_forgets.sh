@@ -3,7 +3,7 @@
 # folder. It takes over a minute with nothing cached, so the gate leaves it out.
 . test/importer_setup.sh
 
-check_readme_example "Forgetting"
+check_readme_example "The live loop"
 
 # A program only proves again what it relies on, so this one relies on the cutoff.
 check_program 3s <<'END'
