@@ -69,10 +69,6 @@ fn BreachFinder.of(inputs: [Input], window: Window, limit: Duration) -> BreachFi
   input_overages =
     List.filled_by(inputs.size, i => Overage.of(actual.inputs[i], instant.inputs[i], limit, known))
   proof view_overage_is_right(view_overage, actual.view, instant.view, known, inputs, window, limit)
-  prove every i in 0..inputs.size {
-    input_overages[i].is_of_input(inputs[i], inputs, window, limit)
-  }
-
   proof unknown_ticks_are(inputs, window, known)
 
   BreachFinder {

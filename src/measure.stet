@@ -17,7 +17,6 @@ pub fn measure(inputs: [Input], window: Window, limit: Duration) -> Report {
   // Taking the timelines apart, here and in `instant_spans`, frees each part after its last use.
   ViewTimelines { view: oldest, inputs: timelines } = take ViewTimelines.actual(inputs, window)
   known = oldest.known_part(window)
-  prove every tick in window.ticks() { oldest.at(tick) == shown(inputs, tick) }
   proof meaning.known_ticks_are(inputs, window, known)
   prove oldest.ages(known.start, known.end) == actual_ages(inputs, window)
   view = oldest.spans(window)

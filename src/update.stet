@@ -31,7 +31,11 @@ pub inline fn sift(updates: [Update], start: Moment, end: Moment?) -> Sifted {
   for index, update in updates {
     invariant arrivals
       == arrivals_from(updates[..index], start).filter(kept => kept.arrives_before(end))
+
+    // The update that's carried in arrived before the start.
     invariant if carried_in is some(kept) { updates.has(kept) and kept.arrived < start }
+
+    // So far, no newer one did.
     invariant every seen in updates[..index] {
       if seen.arrived < start { not seen.is_newer_than(carried_in) }
     }

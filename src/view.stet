@@ -24,6 +24,7 @@ pub fn ViewTimelines.actual(inputs: [Input], window: Window) -> ViewTimelines {
   claim every tick in window.start.micros() - 1..window.end.micros() {
     if window.start < window.end { result.view.at(tick) == shown(inputs, tick) }
   } by {
+    // The view shows whatever its oldest input does.
     oldest_is_shown(result.view, result.inputs, inputs, tick)
   }
 

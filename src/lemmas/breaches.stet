@@ -161,7 +161,6 @@ proof fn breach_has_a_charge(
   claim any charge in charges { charge.over_limit.total > 0s }
 
   breached_when_charged(inputs, tick, limit)
-  prove charges[0].over_limit.total > 0s
 }
 
 proof fn window_has_a_charge_if_breached(

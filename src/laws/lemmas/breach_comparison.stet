@@ -85,10 +85,8 @@ proof fn compare_breaches(
 
   piece = Window { start: first.start, end: first.end }
   same_shown(a, b, window)
-  prove if agree_if_instant(a, b, window) { agree_if_instant(a, b, piece) }
   compare_view_times(first.length, second.length, a, b, piece, limit)
   compare_charged_inputs(first.inputs, second.inputs, a, b, piece, limit)
-  same_culprit(first.culprit, second.culprit, first.inputs, second.inputs)
 }
 
 proof fn compare_totals(
@@ -218,8 +216,6 @@ proof fn same_charged_ticks(a: [Input], b: [Input], i: Int, piece: Window, limit
       is_charged_instantly(a[i], a, tick, limit) == is_charged_instantly(b[i], b, tick, limit)
     }
   }
-
-  same_shown(a, b, piece)
 }
 
 proof fn same_culprit(name: Text, other: Text, a: [Charge], b: [Charge]) {

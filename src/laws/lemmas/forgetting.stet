@@ -39,7 +39,7 @@ proof fn stand_in_is_interchangeable(
   claim are_interchangeable(kept, complete, window)
 
   if cutoff is some(moment) {
-    window_has_no_old_arrival(kept.delivered, moment, window)
+    window_has_no_old_arrival(kept.delivered, moment, window)  // No old arrival counts in either.
     window_has_no_old_arrival(complete.delivered, moment, window)  // So both count the same.
   }
 }

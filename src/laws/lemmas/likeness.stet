@@ -42,9 +42,6 @@ pub proof fn same_shown(a: [Input], b: [Input], window: Window) {
   require agree_as_delivered(a, b, window)
   claim every tick in window.start.micros() - 1..window.end.micros() {
     shown(a, tick) == shown(b, tick)
-  } by {
-    prove a.map(input => newest(input.source.delivered, tick))
-      == b.map(input => newest(input.source.delivered, tick))
   }
 }
 
@@ -52,8 +49,5 @@ pub proof fn same_shown_instantly(a: [Input], b: [Input], window: Window) {
   require agree_if_instant(a, b, window)
   claim every tick in window.start.micros() - 1..window.end.micros() {
     shown_instantly(a, tick) == shown_instantly(b, tick)
-  } by {
-    prove a.map(input => newest(input.source.instant, tick))
-      == b.map(input => newest(input.source.instant, tick))
   }
 }

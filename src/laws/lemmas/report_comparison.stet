@@ -115,8 +115,6 @@ pub proof fn production_never_rises(a: [Input], b: [Input], window: Window) {
   } by {
     instant_view_is_no_older(a, b, tick)
   }
-
-  integral_grows(production_ages(b, window), production_ages(a, window))
 }
 
 proof fn instant_view_is_no_older(a: [Input], b: [Input], tick: Int) {
@@ -126,11 +124,6 @@ proof fn instant_view_is_no_older(a: [Input], b: [Input], tick: Int) {
   }
 
   claim shown_instantly(a, tick) <= shown_instantly(b, tick)
-}
-
-proof fn integral_grows(lower: [Int], upper: [Int]) {
-  require lower.size == upper.size and every i in 0..lower.size { lower[i] <= upper[i] }
-  claim doubled_integral(lower) <= doubled_integral(upper)
 }
 
 pub proof fn extra_updates_are_wasted(

@@ -62,8 +62,6 @@ proof fn blame_is_consistent(report: Report, inputs: [Input], window: Window, li
   }
 
   if known_ticks(inputs, window).first() is some(tick) {
-    prove window.ticks().has(tick) and shown(inputs, tick) != no_update
-    prove any i in 0..inputs.size { is_oldest(inputs[i], inputs, tick) }
     prove every i in 0..inputs.size {
       if is_oldest(inputs[i], inputs, tick) { report.sources[i].blamed > 0s }
     }

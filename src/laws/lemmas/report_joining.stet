@@ -43,7 +43,6 @@ proof fn ages_join(inputs: [Input], window: Window, early: Window, late: Window)
     == production_ages(inputs, early) + production_ages(inputs, late)
 
   ticks_join(window, early, late)
-  prove known_ticks(inputs, window) == known_ticks(inputs, early) + known_ticks(inputs, late)
 }
 
 spec fn is_peak(height: Duration, ages: [Int]) -> Bool {
@@ -60,8 +59,6 @@ proof fn blame_joins(input: Input, inputs: [Input], window: Window, early: Windo
   require is_cut(window, early, late)
   claim blamed_ticks(input, inputs, window)
     == blamed_ticks(input, inputs, early) + blamed_ticks(input, inputs, late)
-
-  ticks_join(window, early, late)
 }
 
 proof fn sources_join(

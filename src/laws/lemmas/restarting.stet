@@ -56,7 +56,7 @@ proof fn cover_is_interchangeable(kept: Source, complete: Source, moment: Moment
   require moment <= window.start
   claim are_interchangeable(kept, complete, window)
 
-  cover_has_same_newest(kept.delivered, complete.delivered, moment, window)
+  cover_has_same_newest(kept.delivered, complete.delivered, moment, window)  // This covers ages.
   cover_has_same_newest(kept.instant, complete.instant, moment, window)  // This covers the split.
   window_has_no_old_arrival(kept.delivered, moment, window)
   window_has_no_old_arrival(complete.delivered, moment, window)  // So both count the same.
